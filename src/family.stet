@@ -1,0 +1,170 @@
+// The family as the clerk entered it, and the checked tree that the rules are applied to.
+
+import graph { Graph }
+import json { Json }
+
+import ./referral { Referral, listed }
+
+pub data Person {
+  id: Text,
+  name: Text,
+  // Whether this person outlived the deceased.
+  survived: Bool,
+  parents: List<Text> = [],
+  // A marriage only needs to be entered on one side.
+  spouses: List<Text> = [],
+  // What the registry has established about this person, in the table's words.
+  facts: List<Text> = [],
+}
+
+pub Person is Ordered
+
+// `people` includes the deceased, and any dead relative who links a living one to them.
+pub data Family { deceased: Text, people: List<Person> }
+
+pub Family is Json
+
+// A person with their links, which are places in the tree's `members`, in rising order.
+pub data Member {
+  person: Person,
+  // What explanations call this person. It has their id too if the name is shared or blank.
+  label: Text,
+  parents: List<Size>,
+  children: List<Size>,
+  spouses: List<Size>,
+}
+
+// Everyone comes after their parents, so one pass over `members` goes down all the branches.
+pub data Tree { members: List<Member>, deceased: Size }
+  where deceased < members.size and not members[deceased].person.survived,
+    every at, member in members {
+      every child in member.children { at < child < members.size }
+    }
+
+pub fn Tree.size(self) -> Size { @members.size }
+
+pub fn Tree.ids(self, places: [Size]) -> List<Text> { places.map(at => @members[at].person.id) }
+
+pub fn Tree.labels(self, places: [Size]) -> Text { listed(places.map(at => @members[at].label)) }
+
+pub fn Tree.new(deceased_id: Str, people: [Person]) -> Tree fails Referral {
+  ordered = parents_first(people)
+  places = places_by_id(ordered)
+  deceased = places.get(deceased_id)
+    else fail invalid([deceased_id], "The deceased, \"{deceased_id}\", isn't among the people.")
+  if ordered[deceased].survived {
+    fail invalid([deceased_id], "The deceased, \"{deceased_id}\", is entered as a survivor.")
+  }
+
+  tree = Tree { members: linked(ordered, places), deceased }
+  tree.check_all_related()
+  tree
+}
+
+fn invalid(take people: List<Text>, take message: Text) -> Referral {
+  Referral { kind: :invalid_family, message, people }
+}
+
+fn places_by_id(people: [Person]) -> Map<Text, Size> {
+  var places = Map<Text, Size>()
+  for at, person in people {
+    if person.id.is_blank() { fail invalid([person.id], "\"{person.name}\" has no id.") }
+    if places.has(person.id) {
+      fail invalid([person.id], "Two people have the id \"{person.id}\".")
+    }
+
+    places[person.id] = at
+  }
+
+  places
+}
+
+// Looks up the relatives that a person's entry names.
+fn find_all(ids: [Text], named_by: Person, places: Map<Text, Size>) -> List<Size> {
+  var found = List<Size>()
+  for id in ids.sorted() {
+    at = places.get(id) else fail invalid(
+      [named_by.id],
+      "The entry for \"{named_by.id}\" names \"{id}\", who isn't among the people.",
+    )
+
+    found.push(at)
+  }
+
+  without_repeats(found)
+}
+
+fn without_repeats(take places: List<Size>) -> List<Size> {
+  places.sort()
+  places.dedup()
+  places
+}
+
+fn parents_first(people: [Person]) -> List<Person> {
+  places = places_by_id(people)
+  var ancestry = Graph.new()
+  for person in people {
+    for parent in find_all(person.parents, person, places) { ancestry.add(parent) }
+    ancestry.end_node()
+  }
+
+  order = ancestry.reverse_toposort() catch cycle {
+    ids = cycle.nodes.map(at => people[at].id)
+    fail invalid(ids, "The parents entered for {listed(ids)} make someone their own ancestor.")
+  }
+
+  order.map(at => people[at])
+}
+
+fn linked(people: [Person], places: Map<Text, Size>) -> List<Member> {
+  var namesakes = Map<Text, Int>()
+  for person in people { namesakes.increment(person.name) }
+
+  var members = people.map(person => Member {
+    person,
+    label: label_of(person, is_name_shared: namesakes.get(person.name) != 1),
+    parents: [],
+    children: [],
+    spouses: [],
+  })
+
+  for at, person in people {
+    for parent in find_all(person.parents, person, places) {
+      members[at].parents.push(parent)
+      members[parent].children.push(at)
+    }
+
+    for spouse in find_all(person.spouses, person, places) {
+      if spouse == at {
+        fail invalid([person.id], "\"{person.id}\" is entered as their own spouse.")
+      }
+
+      members[at].spouses.push(spouse)
+      members[spouse].spouses.push(at)
+    }
+  }
+
+  for edit member in members { member.spouses = without_repeats(member.spouses) }
+
+  members
+}
+
+fn label_of(person: Person, is_name_shared: Bool) -> Text {
+  if person.name.is_blank() { return person.id }
+  if is_name_shared { "{person.name} ({person.id})" } else { person.name }
+}
+
+// Otherwise a forgotten link would silently cost someone their share.
+fn Tree.check_all_related(self) {
+  links = Graph.of(@members, (edges, member) => {
+    for relative in member.parents + member.children + member.spouses { edges.add(relative) }
+  })
+
+  var strangers = List<Size>()
+  for at, is_related in links.reached([@deceased]) {
+    if not is_related { strangers.push(at) }
+  }
+
+  if strangers.is_empty() { return }
+  fail invalid(@ids(strangers), "No parent or marriage links {@labels(strangers)} to the deceased.")
+}

@@ -1,0 +1,23 @@
+// Why a case goes back to the clerk undivided.
+
+import json { Json }
+
+pub type Kind = invalid_family | invalid_table | rules_conflict | no_heir
+
+// `rules` and `people` hold the ids of those that the message is about.
+pub data Referral { kind: Kind, message: Text, rules: List<Text> = [], people: List<Text> = [] }
+
+pub Referral is Json
+
+pub Referral is Shown {
+  fn text(self) -> Text { @message }
+}
+
+// Joins names as a sentence would, as in "Ada, Ben and Cy".
+pub fn listed(names: [Text]) -> Text {
+  [.., _, last] = names else return names.join("")
+  "{names[..names.size - 1].join(", ")} and {last}"
+}
+
+expect listed(["Ada"]) == "Ada"
+expect listed(["Ada", "Ben", "Cy"]) == "Ada, Ben and Cy"

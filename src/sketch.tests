@@ -1,0 +1,32 @@
+// Short ways for tests to write a case.
+
+import ./family { Family, Person, Tree }
+
+// Reads entries such as "ann; bo +ann <ed <flo !dead #renounced". After the id, `+` names a spouse,
+// `<` a parent and `#` a fact. The first entry is the deceased.
+pub fn family_of(sketch: Str) -> Family {
+  var people = sketch.split(';').map(entry => person_of(entry))
+  people[0].survived = false
+  Family { deceased: people[0].id, people }
+}
+
+fn person_of(entry: Str) -> Person {
+  words = entry.words().list()
+  Person {
+    id: words[0],
+    name: words[0],
+    survived: not words.has("!dead"),
+    parents: marked(words, "<"),
+    spouses: marked(words, "+"),
+    facts: marked(words, "#"),
+  }
+}
+
+fn marked(words: [Str], mark: Str) -> List<Text> {
+  words.filter_map(word => word.strip_prefix(mark)).map(word => "{word}")
+}
+
+pub fn tree_of(sketch: Str) -> Tree {
+  family = family_of(sketch)
+  Tree.new(family.deceased, family.people)
+}
