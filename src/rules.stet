@@ -1,0 +1,128 @@
+// The table of inheritance rules. README.md explains it to those who write one.
+
+import json { Json }
+
+import ./fraction { Fraction }
+import ./referral { Referral }
+
+pub type Wording = Text where not it.is_blank(), "can't be blank"
+pub type Count = Int where it >= 0, "can't be negative"
+
+// One move through the family tree.
+pub type Step = spouse | child | parent | sibling | descendant | ancestor | anyone
+
+// The relatives that `path` leads to from the deceased, if they have all the facts in `having` and
+// none of those in `lacking`.
+pub data Group { path: List<Step>, having: List<Text> = [], lacking: List<Text> = [] }
+  where not path.is_empty(), "needs a step in its path"
+
+// A limit on the number of survivors in a group.
+pub data Condition {
+  group: Text,
+  at_least: Count = 0,
+  at_most: Count? = none,
+  counts_excluded: Bool = false,
+}
+
+pub data Exclusion {
+  id: Wording,
+  text: Wording,
+  group: Text,
+  when: List<Condition> = [],
+  descendants_too: Bool = false,
+}
+
+// The group's heirs split `share` equally, unless it's for `each` of them.
+pub data FixedShare {
+  id: Wording,
+  text: Wording,
+  group: Text,
+  when: List<Condition> = [],
+  share: Fraction,
+  each: Bool = false,
+}
+
+// Each member of the group heads a branch. Of the rules that have an heir, the one with the lowest
+// rank takes what the fixed shares leave.
+pub data Remainder {
+  id: Wording,
+  text: Wording,
+  group: Text,
+  when: List<Condition> = [],
+  rank: Int,
+  // Whether children stand in for someone who died first or is excluded.
+  passes_down: Bool,
+}
+
+// A rule's place in its list gives it no precedence.
+pub data Table {
+  // Every fact that a person may have. Any other is taken for a typing mistake.
+  facts: List<Text> = [],
+  groups: Map<Text, Group>,
+  exclusions: List<Exclusion> = [],
+  fixed_shares: List<FixedShare> = [],
+  remainders: List<Remainder> = [],
+}
+
+pub Table is Json
+
+// Reads a table strictly, since a misspelled field that was skipped would change who inherits.
+pub fn read(source: [u8]) -> Table fails Referral {
+  json.decode_strict<Table>(source) catch e {
+    fail invalid([], "The table can't be read: {e.public_message()}")
+  }
+}
+
+fn invalid(take rules: List<Text>, take message: Text) -> Referral {
+  Referral { kind: :invalid_table, message, rules }
+}
+
+// Finds the mistakes that show without a family.
+pub fn Table.check(self) fails Referral {
+  for name, group in @groups {
+    if (group.having + group.lacking).first_where(fact => not @facts.has(fact)) is some(fact) {
+      fail invalid(
+        [],
+        "The group \"{name}\" uses the fact \"{fact}\", which the table doesn't list.",
+      )
+    }
+  }
+
+  var ids = Set<Text>()
+  for rule in @exclusions { @check_rule(rule.id, rule.group, rule.when, edit ids) }
+  for rule in @remainders { @check_rule(rule.id, rule.group, rule.when, edit ids) }
+  for rule in @fixed_shares {
+    @check_rule(rule.id, rule.group, rule.when, edit ids)
+    if rule.share.is_zero() or rule.share.exceeds_one() {
+      fail invalid([rule.id], "The share in rule {rule.id} has to be above 0, and at most 1.")
+    }
+  }
+}
+
+fn Table.check_rule(self, id: Str, group: Str, when: [Condition], edit ids: Set<Text>) {
+  if not ids.add(id) { fail invalid([id], "Two rules have the id {id}.") }
+
+  @check_group(id, group)
+  for condition in when {
+    @check_group(id, condition.group)
+    if condition.at_least == 0 and condition.at_most is none {
+      fail invalid([id], "Rule {id} has a condition that sets no limit.")
+    }
+
+    if condition.at_most is some(most) and most < condition.at_least {
+      fail invalid([id], "Rule {id} has a condition that can never be met.")
+    }
+  }
+}
+
+fn Table.check_group(self, rule_id: Str, group: Str) {
+  if @groups.has(group) { return }
+  fail invalid(
+    [rule_id],
+    "Rule {rule_id} uses the group \"{group}\", which the table doesn't define.",
+  )
+}
+
+pub fn Condition.allows(self, count: Int) -> Bool {
+  count >= @at_least and not (@at_most is some(most) and count > most)
+}

@@ -1,0 +1,77 @@
+const valid = `
+  {
+    "facts": ["renounced"],
+    "groups": {
+      "spouses": {"path": ["spouse"]},
+      "renouncers": {"path": ["anyone"], "having": ["renounced"]}
+    },
+    "exclusions": [{"id": "E", "text": "Out.", "group": "renouncers"}],
+    "fixed_shares": [
+      {"id": "F", "text": "Fixed.", "group": "spouses", "share": "1/8",
+       "when": [{"group": "spouses", "at_least": 1}]}
+    ],
+    "remainders": [{"id": "R", "text": "Rest.", "group": "spouses", "rank": 1, "passes_down": false}]
+  }
+  `
+
+fn refusal(source: Str) -> Text {
+  read(source).check() catch e {
+    expect e.kind == :invalid_table
+    return e.message
+  }
+
+  "accepted"
+}
+
+test "a table is read from JSON" {
+  expect refusal(valid) == "accepted"
+  expect "{read(valid).fixed_shares[0].share}" == "1/8"
+}
+
+test "a table that doesn't make sense is refused" {
+  (before, after, message) = each(
+    (`"id": "R"`, `"id": "F"`, "Two rules have the id F."),
+    (`"1/8"`, `"9/8"`, "The share in rule F has to be above 0, and at most 1."),
+    (`"1/8"`, `"0"`, "The share in rule F has to be above 0, and at most 1."),
+    (`"at_least": 1`, `"at_least": 0`, "Rule F has a condition that sets no limit."),
+    (
+      `"at_least": 1`,
+      `"at_least": 1, "at_most": 0`,
+      "Rule F has a condition that can never be met.",
+    ),
+    (`"renouncers"}`, `"gone"}`, `Rule E uses the group "gone", which the table doesn't define.`),
+    (
+      `"spouses", "at`,
+      `"wives", "at`,
+      `Rule F uses the group "wives", which the table doesn't define.`,
+    ),
+    (
+      `"facts": ["renounced"],`,
+      "",
+      `The group "renouncers" uses the fact "renounced", which the table doesn't list.`,
+    ),
+  )
+
+  expect refusal(valid.replace(before, after)) == message
+}
+
+test "a table of the wrong form is refused, with the place" {
+  (before, after, place) = each(
+    (`"when"`, `"wehn"`, "wehn"),
+    (`"1/8"`, `"0.125"`, "fixed_shares[0].share"),
+    (`"Out."`, `" "`, "exclusions[0].text"),
+    (`["spouse"]`, `["wife"]`, "path[0]"),
+    (`["spouse"]`, "[]", "spouses"),
+    (`"at_least": 1`, `"at_least": -1`, "at_least"),
+    (`, "passes_down": false`, "", "passes_down"),
+    (`"renouncers": `, `"spouses": `, "spouses"),
+  )
+
+  message = refusal(valid.replace(before, after))
+  expect message.starts_with("The table can't be read: ") and message.contains(place)
+}
+
+test "a condition includes both of its limits" {
+  count = each(0..5)
+  expect Condition { group: "g", at_least: 2, at_most: 3 }.allows(count) == (count is 2 | 3)
+}
