@@ -126,3 +126,8 @@ fn Table.check_group(self, rule_id: Str, group: Str) {
 pub fn Condition.allows(self, count: Int) -> Bool {
   count >= @at_least and not (@at_most is some(most) and count > most)
 }
+
+// Whether the condition allows any count from `low` to `high`.
+pub fn Condition.allows_some(self, low: Int, high: Int) -> Bool {
+  high >= @at_least and not (@at_most is some(most) and low > most)
+}

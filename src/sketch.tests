@@ -1,6 +1,7 @@
 // Short ways for tests to write a case.
 
 import ./family { Family, Person, Tree }
+import ./rules { Condition, Group, Table }
 
 // Reads entries such as "ann; bo +ann <ed <flo !dead #renounced". After the id, `+` names a spouse,
 // `<` a parent and `#` a fact. The first entry is the deceased.
@@ -30,3 +31,21 @@ pub fn tree_of(sketch: Str) -> Tree {
   family = family_of(sketch)
   Tree.new(family.deceased, family.people)
 }
+
+// A table with some groups, and no rules yet.
+pub fn bare_table() -> Table {
+  groups = Map<Text, Group>.of_pairs([
+    ("spouses", Group { path: [:spouse] }),
+    ("children", Group { path: [:child] }),
+    ("descendants", Group { path: [:descendant] }),
+    ("parents", Group { path: [:parent] }),
+    ("siblings", Group { path: [:sibling] }),
+    ("renouncers", Group { path: [:anyone], having: ["renounced"] }),
+  ])
+
+  Table { facts: ["renounced"], groups }
+}
+
+pub fn if_any(group: Str) -> List<Condition> { [Condition { group, at_least: 1 }] }
+
+pub fn if_no(group: Str) -> List<Condition> { [Condition { group, at_most: 0 }] }

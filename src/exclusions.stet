@@ -1,0 +1,109 @@
+// Decides who is excluded.
+//
+// One exclusion may depend on another, as when a son excludes a brother unless the son has himself
+// renounced. So the rules aren't applied in any order. Each round settles those whose outcome is
+// the same however the unsettled ones turn out, and any that never settle are in conflict.
+
+import ./family { Tree }
+import ./groups { Groups, forebears }
+import ./referral { Referral, listed }
+import ./rules { Exclusion }
+
+// A rule that covers a person, by its place among the exclusions. `forebear` is the ancestor that
+// it names, if it only covers the person as a descendant.
+pub data Bar { rule: Size, forebear: Size? = none }
+
+// Both lists have an item for each person. Someone is eligible if they survived and have no bars.
+pub data Verdicts { is_eligible: List<Bool>, bars: List<List<Bar>> }
+
+// For each rule, whether it's certain to apply, and whether it still could.
+data Outlook { must_apply: List<Bool>, may_apply: List<Bool> }
+
+pub fn settle(rules: [Exclusion], tree: Tree, groups: Groups) -> Verdicts fails Referral {
+  threats = possible_bars(rules, tree, groups)
+  var outlook = Outlook {
+    must_apply: List.filled(rules.size, false),
+    may_apply: List.filled(rules.size, true),
+  }
+
+  loop {
+    fewest = eligible_under(outlook.may_apply, threats, tree)
+    most = eligible_under(outlook.must_apply, threats, tree)
+    next = outlook_between(fewest, most, rules, tree, groups)
+    if fewest == most and next == outlook {
+      bars = threats.map(own => own.filter(bar => outlook.must_apply[bar.rule]))
+      return Verdicts { is_eligible: most, bars }
+    }
+
+    if next == outlook { fail deadlock(outlook, threats, rules, tree) }
+    outlook = next
+  }
+}
+
+// Returns the bars that each person would have if every rule's conditions were met.
+fn possible_bars(rules: [Exclusion], tree: Tree, groups: Groups) -> List<List<Bar>> {
+  var threats = List.filled(tree.size(), List<Bar>())
+  for index, rule in rules {
+    var is_named = List.filled(tree.size(), false)
+    for at in groups.members(rule.group) { is_named[at] = true }
+
+    for at, forebear in forebears(is_named, tree) {
+      if not tree.members[at].person.survived { continue }
+      if is_named[at] {
+        threats[at].push(Bar { rule: index })
+      } else if rule.descendants_too and forebear is not none {
+        threats[at].push(Bar { rule: index, forebear })
+      }
+    }
+  }
+
+  threats
+}
+
+fn eligible_under(applies: [Bool], threats: [List<Bar>], tree: Tree) -> List<Bool> {
+  List.filled_by(tree.size(), at => {
+    tree.members[at].person.survived and not threats[at].any(bar => applies[bar.rule])
+  })
+}
+
+// Judges each rule, given the fewest and the most people who could end up eligible.
+fn outlook_between(
+  fewest: [Bool],
+  most: [Bool],
+  rules: [Exclusion],
+  tree: Tree,
+  groups: Groups,
+) -> Outlook {
+  must_apply = rules.map(rule => rule.when.all(condition => {
+    condition.allows(groups.count(condition, tree, fewest))
+      and condition.allows(groups.count(condition, tree, most))
+  }))
+
+  may_apply = rules.map(rule => rule.when.all(condition => {
+    condition.allows_some(
+      groups.count(condition, tree, fewest),
+      groups.count(condition, tree, most),
+    )
+  }))
+
+  Outlook { must_apply, may_apply }
+}
+
+fn deadlock(outlook: Outlook, threats: [List<Bar>], rules: [Exclusion], tree: Tree) -> Referral {
+  var people = List<Size>(), ids = List<Text>()
+  for at, own in threats {
+    if own.any(bar => outlook.must_apply[bar.rule]) { continue }
+    unsettled = own.filter(bar => outlook.may_apply[bar.rule])
+    if not unsettled.is_empty() { people.push(at) }
+    for bar in unsettled { ids.push_unique(rules[bar.rule].id) }
+  }
+
+  ids.sort()
+  Referral {
+    kind: :rules_conflict,
+    message: "The table doesn't settle whether to exclude {tree.labels(people)}, since the "
+      + "conditions of {listed(ids)} depend on that very answer.",
+    rules: ids,
+    people: tree.ids(people),
+  }
+}
