@@ -1,0 +1,162 @@
+// Keeps account of who holds how much of the plot. Land only moves from one holder to another, and
+// if it won't split evenly, the whole plot is cut into finer parts first.
+
+import big { Nat }
+
+import ./fraction { Common, Fraction, divided_exactly, exact_quotient }
+
+// The plot is cut into `whole` equal parts, and `held` says how many each person has.
+pub type Plot { pub readonly whole: Nat, pub readonly held: List<Nat> }
+  claim @whole.value() > 0
+  claim total(@held) == @whole.value()
+
+pub spec fn total(amounts: [Nat]) -> Int { amounts.sum(amount => amount.value()) }
+
+pub fn sum_of(amounts: [Nat]) -> Nat {
+  claim result.value() == total(amounts)
+
+  var sum = Nat.zero()
+  for amount in amounts { sum = sum.add(amount) }
+
+  sum
+}
+
+// Gives each person the share that's asked for them, and leaves the rest with `owner`. If the
+// shares exceed the whole, their sum becomes the whole, which reduces them all in the same
+// proportion.
+pub fn Plot.new(asked: Common, owner: Size) -> Plot {
+  require owner < asked.numerators.size
+  claim result.whole.value() == max(asked.denominator.value(), total(asked.numerators))
+  claim result.held.size == asked.numerators.size
+  claim every at, parts in asked.numerators { at == owner or result.held[at] == parts }
+
+  sum = sum_of(asked.numerators)
+  rest = asked.denominator.checked_sub(sum) else return Plot { whole: sum, held: asked.numerators }
+
+  var held = asked.numerators
+  held[owner] = held[owner].add(rest)
+  Plot { whole: asked.denominator, held }
+}
+
+pub fn Plot.share_of(self, holder: Size) -> Fraction {
+  require holder < @held.size
+  claim result.equals(@held[holder].value(), @whole.value())
+
+  Fraction.new(@held[holder], @whole)
+}
+
+// Moves all that `giver` holds to the `takers`, in equal amounts.
+pub fn Plot.split(edit self, giver: Size, takers: [Size]) {
+  require giver < @held.size, not takers.is_empty()
+  require every taker in takers { taker < @held.size and taker != giver }
+  claim @held.size == (old @held).size and @held[giver].value() == 0
+
+  // Each taker's share grows by the giver's share over the number of takers, and no other changes.
+  claim every at, parts in old @held {
+    at == giver
+      or @held[at].value() * (old @whole).value() * takers.size
+        == (parts.value() * takers.size + takers.count_of(at) * (old @held)[giver].value())
+          * @whole.value()
+  }
+
+  count = Nat.from_u64(u64(takers.size))
+  if exact_quotient(@held[giver], count) is none { @cut_finer(count) }
+  portion = divided_exactly(@held[giver], count)
+
+  spec factor = if exact_quotient((old @held)[giver], count) is none { takers.size } else { 1 }
+  prove @whole.value() == (old @whole).value() * factor
+  prove every at, parts in old @held { @held[at].value() == parts.value() * factor }
+  @hand_out(giver, takers, portion)
+
+  prove every at, parts in old @held {
+    at == giver
+      or @held[at].value() * (old @whole).value() * takers.size
+        == (parts.value() * takers.size + takers.count_of(at) * (old @held)[giver].value())
+          * @whole.value()
+  } by {
+    share_after_split(
+      parts.value(),
+      (old @held)[giver].value(),
+      (old @whole).value(),
+      factor,
+      takers.size,
+      takers.count_of(at),
+      portion.value(),
+    )
+  }
+}
+
+// Cuts each part into `factor` smaller ones.
+fn Plot.cut_finer(edit self, factor: Nat) {
+  proved require factor.value() > 0
+  claim @whole.value() == (old @whole).value() * factor.value()
+  claim @held.size == (old @held).size
+  claim every at, parts in old @held { @held[at].value() == parts.value() * factor.value() }
+
+  held = @held.map(parts => parts.mul(factor))
+  proof total_scales(@held, held, factor.value())
+  self = Plot { whole: @whole.mul(factor), held }
+}
+
+fn Plot.hand_out(edit self, giver: Size, takers: [Size], portion: Nat) {
+  proved require giver < @held.size and portion.value() * takers.size == @held[giver].value()
+  proved require every taker in takers { taker < @held.size and taker != giver }
+  claim @whole == old @whole and @held.size == (old @held).size
+  claim @held[giver].value() == 0
+  claim every at, parts in old @held {
+    at == giver or @held[at].value() == parts.value() + takers.count_of(at) * portion.value()
+  }
+
+  @held[giver] = Nat.zero()
+  for done, taker in takers {
+    invariant @held.size == (old @held).size and @held[giver].value() == 0
+    invariant total(@held) == @whole.value() - (takers.size - done) * portion.value()
+    invariant every at, parts in old @held {
+      at == giver
+        or @held[at].value() == parts.value() + takers[..done].count_of(at) * portion.value()
+    }
+
+    @held[taker] = @held[taker].add(portion)
+  }
+}
+
+// Returns the same shares, with the plot cut into as few parts as possible.
+pub fn Plot.in_fewest_parts(self) -> Plot {
+  claim result.held.size == @held.size
+  claim every at, parts in @held {
+    result.held[at].value() * @whole.value() == parts.value() * result.whole.value()
+  }
+
+  var common = @whole
+  for parts in @held { common = common.gcd(parts) }
+
+  held = @held.map(parts => divided_exactly(parts, common))
+  proof total_scales(held, @held, common.value())
+  Plot { whole: divided_exactly(@whole, common), held }
+}
+
+proof fn total_scales(small: [Nat], large: [Nat], factor: Int) {
+  require small.size == large.size
+  require every at, amount in small { large[at].value() == amount.value() * factor }
+  claim total(large) == total(small) * factor
+
+  if small.size > 0 {
+    total_scales(small[..small.size - 1], large[..large.size - 1], factor)
+  }
+}
+
+proof fn share_after_split(
+  own: Int,
+  given: Int,
+  whole: Int,
+  factor: Int,
+  takers: Int,
+  times: Int,
+  portion: Int,
+) {
+  require portion * takers == given * factor
+  claim (own * factor + times * portion) * whole * takers
+    == (own * takers + times * given) * (whole * factor)
+
+  big.multiply_both_sides(times * whole, portion * takers, given * factor)
+}
