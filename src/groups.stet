@@ -21,20 +21,11 @@ pub fn Groups.members(self, name: Str) -> [Size] {
   members
 }
 
-// Returns the members who survived and aren't excluded.
-pub fn Groups.eligible_members(self, name: Str, is_eligible: [Bool]) -> List<Size> {
-  @members(name).filter(at => is_eligible[at])
-}
-
 // Returns the number of people that a condition limits.
 pub fn Groups.count(self, condition: Condition, tree: Tree, is_eligible: [Bool]) -> Int {
   @members(condition.group).count(at => {
     if condition.counts_excluded { tree.members[at].person.survived } else { is_eligible[at] }
   })
-}
-
-pub fn Groups.first_unmet(self, when: [Condition], tree: Tree, is_eligible: [Bool]) -> Condition? {
-  when.first_where(condition => not condition.allows(@count(condition, tree, is_eligible)))
 }
 
 // A misspelled "renounced" would otherwise give someone land.

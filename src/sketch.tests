@@ -1,7 +1,9 @@
 // Short ways for tests to write a case.
 
+import ./case { Case }
 import ./family { Family, Person, Tree }
-import ./rules { Condition, Group, Table }
+import ./fraction { Fraction }
+import ./rules { Condition, Exclusion, Group, Table }
 
 // Reads entries such as "ann; bo +ann <ed <flo !dead #renounced". After the id, `+` names a spouse,
 // `<` a parent and `#` a fact. The first entry is the deceased.
@@ -49,3 +51,13 @@ pub fn bare_table() -> Table {
 pub fn if_any(group: Str) -> List<Condition> { [Condition { group, at_least: 1 }] }
 
 pub fn if_no(group: Str) -> List<Condition> { [Condition { group, at_most: 0 }] }
+
+// A case in which those who renounced are excluded.
+pub fn case_of(sketch: Str) -> Case {
+  exclusion = Exclusion { id: "E", text: "Out.", group: "renouncers" }
+  Case.new(Table { ..bare_table(), exclusions: [exclusion] }, tree_of(sketch))
+}
+
+pub fn fraction_of(text: Str) -> Fraction {
+  Fraction.read(text) else panic("the test wrote a fraction")
+}

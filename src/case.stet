@@ -1,0 +1,35 @@
+// A family under a table, once the exclusions are settled.
+
+import ./exclusions { Bar, settle }
+import ./family { Tree }
+import ./groups { Groups }
+import ./referral { Referral }
+import ./rules { Condition, Table }
+
+// `is_eligible` and `bars` have an item for each person in the tree.
+pub type Case {
+  pub readonly tree: Tree,
+  pub readonly groups: Groups,
+  pub readonly is_eligible: List<Bool>,
+  pub readonly bars: List<List<Bar>>,
+}
+
+pub fn Case.new(table: Table, take tree: Tree) -> Case fails Referral {
+  table.check()
+  groups = Groups.new(table, tree)
+  verdicts = settle(table.exclusions, tree, groups)
+  Case { tree, groups, is_eligible: verdicts.is_eligible, bars: verdicts.bars }
+}
+
+// Returns the members of a group who survived and aren't excluded.
+pub fn Case.eligible_in(self, group: Str) -> List<Size> {
+  @groups.members(group).filter(at => @is_eligible[at])
+}
+
+pub fn Case.count(self, condition: Condition) -> Int {
+  @groups.count(condition, @tree, @is_eligible)
+}
+
+pub fn Case.first_unmet(self, when: [Condition]) -> Condition? {
+  when.first_where(condition => not condition.allows(@count(condition)))
+}
