@@ -33,3 +33,16 @@ pub fn Case.count(self, condition: Condition) -> Int {
 pub fn Case.first_unmet(self, when: [Condition]) -> Condition? {
   when.first_where(condition => not condition.allows(@count(condition)))
 }
+
+// Says how a condition isn't met, in words that follow a rule's name.
+pub fn Case.shortfall(self, condition: Condition) -> Text {
+  count = @count(condition)
+  limit = if condition.at_most is some(most) and count > most {
+    if most == 0 { "no" } else { "at most {most}" }
+  } else {
+    "at least {condition.at_least}"
+  }
+
+  counted = if condition.counts_excluded { "surviving" } else { "eligible" }
+  "needs {limit} {counted} \"{condition.group}\", and this family has {count}"
+}

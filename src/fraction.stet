@@ -50,6 +50,11 @@ pub fn Fraction.is_zero(self) -> Bool { @numerator.is_zero() }
 
 pub fn Fraction.exceeds_one(self) -> Bool { @numerator.compare(@denominator) > 0 }
 
+// Words this fraction as an amount of land.
+pub fn Fraction.of_the_plot(self) -> Text {
+  if @numerator == @denominator { "the whole plot" } else { "{self} of the plot" }
+}
+
 // Returns one of `count` equal parts of this fraction.
 pub fn Fraction.divided_by(self, count: Size) -> Fraction {
   require count > 0
