@@ -1,1 +1,59 @@
 // Divides an inherited plot among a family, in exact fractions, under a table of rules.
+
+import big { Nat }
+
+import ./src/case { Case }
+import ./src/family { Family, Person, Tree }
+import ./src/fraction { Fraction }
+import ./src/outcome { work_out }
+import ./src/plot { Plot }
+import ./src/referral { Referral }
+import ./src/rules { Table }
+
+pub type Standing = inherits | excluded | did_not_survive | no_share
+
+pub data Share {
+  id: Text,
+  name: Text,
+  standing: Standing,
+  fraction: Fraction,
+  // The same amount, as a number of the division's `whole`.
+  parts: Nat,
+}
+
+// There's a share for everyone but the deceased, in order of id. `whole` is the least denominator
+// that they all have in common.
+pub data Division { whole: Nat, shares: List<Share> }
+
+pub fn divide(table: Table, family: Family) -> Division fails Referral {
+  // Nothing past this line can see the order in which the people were entered.
+  divide_sorted(table, family.deceased, family.people.sorted())
+}
+
+fn divide_sorted(table: Table, deceased: Str, people: [Person]) -> Division {
+  case = Case.new(table, Tree.new(deceased, people))
+  outcome = work_out(table, case)
+
+  var shares = List.filled_by(case.tree.size(), at => share_of(at, case, outcome.plot))
+  _ = shares.remove(case.tree.deceased)
+  shares.sort_by(share => share.id[..])
+  Division { whole: outcome.plot.whole, shares }
+}
+
+fn share_of(at: Size, case: Case, plot: Plot) -> Share {
+  person = case.tree.members[at].person
+  Share {
+    id: person.id,
+    name: person.name,
+    standing: standing_of(person.survived, case.is_eligible[at], not plot.held[at].is_zero()),
+    fraction: plot.share_of(at),
+    parts: plot.held[at],
+  }
+}
+
+table standing_of(survived: Bool, is_eligible: Bool, has_land: Bool) -> Standing {
+  false | _     | _     => :did_not_survive
+  true  | false | _     => :excluded
+  true  | true  | false => :no_share
+  true  | true  | true  => :inherits
+}

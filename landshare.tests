@@ -1,0 +1,50 @@
+import ./src/rules
+import ./src/sketch { family_of }
+
+const valley: [u8] = embed "samples/valley.json"
+const hill: [u8] = embed "samples/hill.json"
+
+fn summary(source: [u8], sketch: Str) -> Text {
+  division = divide(rules.read(source), family_of(sketch))
+  division.shares
+    .map(share => {
+      if share.standing is :inherits {
+        "{share.id}={share.fraction}"
+      } else {
+        "{share.id}:{share.standing.name}"
+      }
+    })
+    .join(" ")
+}
+
+test "exclusions, a fixed share and the branches work together" {
+  sketch = "ed <pa +flo; pa !dead; sis <pa; flo; al <ed; kid <al; bo <ed !dead; cy <bo; di <bo; "
+    + "gus <ed #disinherited; hal <gus"
+  expect summary(valley, sketch)
+    == "al=7/16 bo:did_not_survive cy=7/32 di=7/32 flo=1/8 gus:excluded hal:excluded kid:no_share "
+      + "pa:did_not_survive sis:excluded"
+}
+
+test "fixed shares of 7/6 are reduced to sevenths" {
+  expect summary(valley, "ed <pa <ma +flo; pa; ma; flo; sis <pa") == "flo=3/7 ma=1/7 pa=1/7 sis=2/7"
+}
+
+test "a fixed share and a part of the remainder add up" {
+  expect summary(valley, "ed <ma +flo; ma; flo") == "flo=1/2 ma=1/2"
+}
+
+test "one family fares differently under each table" {
+  sketch = "ed +flo; flo; al <ed; gus <ed #disinherited; hal <gus"
+  expect summary(valley, sketch) == "al=7/8 flo=1/8 gus:excluded hal:excluded"
+  expect summary(hill, sketch) == "al=1/3 flo=1/3 gus:excluded hal=1/3"
+}
+
+test "a lone widow is the heir under one table, and leaves land without one under the other" {
+  expect summary(hill, "ed +flo; flo") == "flo=1"
+  expect summary(valley, "ed +flo; flo") fails Referral { kind: :no_heir, .. }
+}
+
+test "the shares are also given as parts of the least whole" {
+  division = divide(rules.read(valley), family_of("ed <ma +flo; ma; flo; al <ed; bo <ed"))
+  expect "{division.shares.map(share => share.parts)} of {division.whole}" == "[17, 17, 6, 8] of 48"
+}
