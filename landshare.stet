@@ -3,6 +3,7 @@
 import big { Nat }
 
 import ./src/case { Case }
+import ./src/explain { Reason, explain }
 import ./src/family { Family, Person, Tree }
 import ./src/fraction { Fraction }
 import ./src/outcome { work_out }
@@ -19,6 +20,7 @@ pub data Share {
   fraction: Fraction,
   // The same amount, as a number of the division's `whole`.
   parts: Nat,
+  reasons: List<Reason>,
 }
 
 // There's a share for everyone but the deceased, in order of id. `whole` is the least denominator
@@ -33,14 +35,15 @@ pub fn divide(table: Table, family: Family) -> Division fails Referral {
 fn divide_sorted(table: Table, deceased: Str, people: [Person]) -> Division {
   case = Case.new(table, Tree.new(deceased, people))
   outcome = work_out(table, case)
+  reasons = explain(table, case, outcome)
 
-  var shares = List.filled_by(case.tree.size(), at => share_of(at, case, outcome.plot))
+  var shares = List.filled_by(case.tree.size(), at => share_of(at, case, outcome.plot, reasons[at]))
   _ = shares.remove(case.tree.deceased)
   shares.sort_by(share => share.id[..])
   Division { whole: outcome.plot.whole, shares }
 }
 
-fn share_of(at: Size, case: Case, plot: Plot) -> Share {
+fn share_of(at: Size, case: Case, plot: Plot, reasons: [Reason]) -> Share {
   person = case.tree.members[at].person
   Share {
     id: person.id,
@@ -48,6 +51,7 @@ fn share_of(at: Size, case: Case, plot: Plot) -> Share {
     standing: standing_of(person.survived, case.is_eligible[at], not plot.held[at].is_zero()),
     fraction: plot.share_of(at),
     parts: plot.held[at],
+    reasons,
   }
 }
 

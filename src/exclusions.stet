@@ -44,9 +44,7 @@ pub fn settle(rules: [Exclusion], tree: Tree, groups: Groups) -> Verdicts fails 
 fn possible_bars(rules: [Exclusion], tree: Tree, groups: Groups) -> List<List<Bar>> {
   var threats = List.filled(tree.size(), List<Bar>())
   for index, rule in rules {
-    var is_named = List.filled(tree.size(), false)
-    for at in groups.members(rule.group) { is_named[at] = true }
-
+    is_named = tree.marking(groups.members(rule.group))
     for at, forebear in forebears(is_named, tree) {
       if not tree.members[at].person.survived { continue }
       if is_named[at] {

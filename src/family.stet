@@ -47,6 +47,14 @@ pub fn Tree.ids(self, places: [Size]) -> List<Text> { places.map(at => @members[
 
 pub fn Tree.labels(self, places: [Size]) -> Text { listed(places.map(at => @members[at].label)) }
 
+// Returns a flag for each member, which is set for those at these places.
+pub fn Tree.marking(self, places: [Size]) -> List<Bool> {
+  var is_marked = List.filled(@size(), false)
+  for at in places { is_marked[at] = true }
+
+  is_marked
+}
+
 pub fn Tree.new(deceased_id: Str, people: [Person]) -> Tree fails Referral {
   ordered = parents_first(people)
   places = places_by_id(ordered)

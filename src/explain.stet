@@ -1,0 +1,191 @@
+// Words the reasons behind each relative's share. Nothing here decides who inherits.
+
+import ./case { Case }
+import ./exclusions { Bar }
+import ./fixed { Award }
+import ./fraction { Fraction }
+import ./groups { forebears }
+import ./outcome { Outcome }
+import ./remainder { Descent }
+import ./rules { Condition, Remainder, Table }
+
+pub type Kind =
+  | did_not_survive
+  | excluded
+  | fixed_share
+  | reduced
+  | remainder
+  | passed_down
+  // The rest are only for someone who is eligible, and still gets nothing.
+  | condition_unmet
+  | nothing_left
+  | outranked
+  | nearer_heir
+  | no_rule
+
+// `rule` is a rule's id. What a person's reasons `give` adds up to their share.
+pub data Reason { kind: Kind, text: Text, rule: Text? = none, gives: Fraction? = none }
+
+// Returns each person's reasons.
+pub fn explain(table: Table, case: Case, outcome: Outcome) -> List<List<Reason>> {
+  var reasons = List.filled_by(case.tree.size(), at => why_ineligible(at, table, case))
+
+  for at, award in outcome.awards {
+    if award is some(given) {
+      reasons[at] += why_fixed_share(at, given, table, case, outcome)
+    }
+  }
+
+  if outcome.descent is some(descent) { add_transfers(edit reasons, descent, table, case) }
+  add_why_nothing(edit reasons, table, case, outcome)
+  reasons
+}
+
+fn name(at: Size, case: Case) -> Str { case.tree.members[at].label }
+
+fn why_ineligible(at: Size, table: Table, case: Case) -> List<Reason> {
+  if case.tree.members[at].person.survived {
+    return case.bars[at].map(bar => why_excluded(at, bar, table, case))
+  }
+
+  text = "{name(at, case)} did not survive {name(case.tree.deceased, case)}."
+  [Reason { kind: :did_not_survive, text }]
+}
+
+fn why_excluded(at: Size, bar: Bar, table: Table, case: Case) -> Reason {
+  rule = table.exclusions[bar.rule]
+  line = if bar.forebear is some(forebear) {
+    ", as a descendant of {name(forebear, case)},"
+  } else {
+    ""
+  }
+
+  text = "{name(at, case)} is excluded{line} by rule {rule.id}: {rule.text}"
+  Reason { kind: :excluded, text, rule: rule.id }
+}
+
+fn why_fixed_share(
+  at: Size,
+  award: Award,
+  table: Table,
+  case: Case,
+  outcome: Outcome,
+) -> List<Reason> {
+  rule = table.fixed_shares[award.rule]
+  given = outcome.after_fixed.share_of(at)
+  split = if rule.each or award.takers == 1 {
+    ""
+  } else {
+    ", one of {award.takers} equal parts of {rule.share},"
+  }
+
+  text = "{name(at, case)} has a fixed share of {award.share.of_the_plot()}{split} under rule "
+    + "{rule.id}: {rule.text}"
+  var reasons: List<Reason> = [Reason { kind: :fixed_share, text, rule: rule.id, gives: given }]
+  if outcome.awarded.exceeds_one() {
+    reasons.push(Reason {
+      kind: :reduced,
+      text: "The fixed shares add up to {outcome.awarded} times the plot, so all are reduced in the same "
+        + "proportion, and {award.share} becomes {given}.",
+      rule: rule.id,
+    })
+  }
+
+  reasons
+}
+
+// Tells each heir what reached them, and says where the land of those who can't inherit went.
+fn add_transfers(edit reasons: List<List<Reason>>, descent: Descent, table: Table, case: Case) {
+  rule = table.remainders[descent.rule]
+  for transfer in descent.transfers {
+    giver = name(transfer.giver, case)
+    is_first = transfer.giver == case.tree.deceased
+    if not is_first {
+      text = "The portion that would have gone to {giver}, {transfer.amount.of_the_plot()}, passes down to "
+        + "{case.tree.labels(transfer.takers)} under rule {rule.id}."
+      reasons[transfer.giver].push(Reason { kind: :passed_down, text, rule: rule.id })
+    }
+
+    branches = transfer.takers.size
+    portion = transfer.amount.divided_by(branches)
+    source = if is_first { "the remainder" } else { "what would have gone to {giver}" }
+    split = if branches == 1 { "all" } else { "one of {branches} equal parts" }
+    for taker in transfer.takers {
+      if not case.is_eligible[taker] { continue }
+      text =
+        "{name(taker, case)} receives {portion.of_the_plot()}, which is {split} of {source}, under "
+          + "rule {rule.id}: {rule.text}"
+      reasons[taker].push(Reason { kind: :remainder, text, rule: rule.id, gives: portion })
+    }
+  }
+}
+
+// Tells those who have no reasons yet why each rule that could reach them gave them nothing.
+fn add_why_nothing(edit reasons: List<List<Reason>>, table: Table, case: Case, outcome: Outcome) {
+  is_left_out = reasons.map(own => own.is_empty())
+
+  for rule in table.fixed_shares {
+    obstacle = unmet(rule.when, case) else continue
+    for at in case.groups.members(rule.group) {
+      if is_left_out[at] { reasons[at].push(why_nothing(at, rule.id, obstacle, case)) }
+    }
+  }
+
+  for index, rule in table.remainders {
+    for at, obstacle in obstacles(index, table, case, outcome.descent) {
+      if is_left_out[at] and obstacle is some(found) {
+        reasons[at].push(why_nothing(at, rule.id, found, case))
+      }
+    }
+  }
+
+  for at in 0..reasons.size {
+    if not reasons[at].is_empty() { continue }
+    text = "No rule in the table gives {name(at, case)} a share."
+    reasons[at].push(Reason { kind: :no_rule, text })
+  }
+}
+
+// What keeps a rule from giving someone land. `why` follows the word "since".
+data Obstacle { kind: Kind, why: Text }
+
+fn why_nothing(at: Size, rule_id: Str, obstacle: Obstacle, case: Case) -> Reason {
+  text = "Rule {rule_id} gives {name(at, case)} nothing, since {obstacle.why}."
+  Reason { kind: obstacle.kind, text, rule: rule_id }
+}
+
+fn unmet(when: [Condition], case: Case) -> Obstacle? {
+  Obstacle { kind: :condition_unmet, why: "it {case.shortfall(try case.first_unmet(when))}" }
+}
+
+// Returns, for each person in the branches of a remainder rule, what stands in their way.
+fn obstacles(index: Size, table: Table, case: Case, descent: Descent?) -> List<Obstacle?> {
+  rule = table.remainders[index]
+  if unmet(rule.when, case) is some(obstacle) { return for_all_branches(obstacle, rule, case) }
+
+  chosen = descent else {
+    obstacle = Obstacle { kind: :nothing_left, why: "the fixed shares leave no remainder" }
+    return for_all_branches(obstacle, rule, case)
+  }
+
+  if chosen.rule != index {
+    why = "rule {table.remainders[chosen.rule].id} ranks before it, and takes the remainder"
+    return for_all_branches(Obstacle { kind: :outranked, why }, rule, case)
+  }
+
+  if not rule.passes_down { return List.filled(case.tree.size(), none) }
+
+  heirs = chosen.transfers.flat_map(transfer => transfer.takers.filter(at => case.is_eligible[at]))
+  forebears(case.tree.marking(heirs), case.tree).map(forebear => forebear.map(heir => Obstacle {
+    kind: :nearer_heir,
+    why: "{name(heir, case)} is nearer in the same branch, and inherits",
+  }))
+}
+
+fn for_all_branches(obstacle: Obstacle, rule: Remainder, case: Case) -> List<Obstacle?> {
+  is_head = case.tree.marking(case.groups.members(rule.group))
+  heads_above = forebears(is_head, case.tree)
+  List.filled_by(case.tree.size(), at => {
+    if is_head[at] or (rule.passes_down and heads_above[at] is not none) { obstacle } else { none }
+  })
+}

@@ -1,0 +1,76 @@
+import ./outcome { work_out }
+import ./rules
+import ./sketch { tree_of }
+
+const valley: [u8] = embed "../samples/valley.json"
+
+fn told(id: Str, sketch: Str) -> List<Text> {
+  table = rules.read(valley)
+  case = Case.new(table, tree_of(sketch))
+  at = case.tree.members.find_where(member => member.person.id == id)
+    else panic("it's in the sketch")
+  explain(table, case, work_out(table, case))[at].map(reason => "{reason.kind.name}: {reason.text}")
+}
+
+const clan = "ed <pa +flo +gia; pa !dead; sis <pa; niece <sis; flo; gia; al <ed; kid <al; "
+  + "bo <ed !dead; cy <bo; di <bo; gus <ed #disinherited; hal <gus #renounced; inlaw +al"
+
+test "an heir is told each rule, and how the amount came about" {
+  expect told("flo", clan) == [
+    "fixed_share: flo has a fixed share of 1/16 of the plot, one of 2 equal parts of 1/8, under "
+      + "rule F1: If there are descendants, the spouses share an eighth.",
+  ]
+
+  expect told("cy", clan) == [
+    "remainder: cy receives 7/32 of the plot, which is one of 2 equal parts of what would have gone "
+      + "to bo, under rule R1: The remainder goes to the children's branches equally.",
+  ]
+}
+
+test "someone who died first is shown with where their portion went" {
+  expect told("bo", clan) == [
+    "did_not_survive: bo did not survive ed.",
+    "passed_down: The portion that would have gone to bo, 7/16 of the plot, passes down to cy and di "
+      + "under rule R1.",
+  ]
+}
+
+test "someone excluded is told every rule that did it" {
+  expect told("hal", clan) == [
+    "excluded: hal is excluded by rule E1: Whoever has renounced the inheritance takes nothing.",
+    "excluded: hal is excluded, as a descendant of gus, by rule E2: A disinherited child takes "
+      + "nothing, and nor does their line.",
+  ]
+}
+
+test "a reduction is spelled out" {
+  expect told("flo", "ed <pa <ma +flo; pa; ma; flo; sis <pa")[1]
+    == "reduced: The fixed shares add up to 7/6 times the plot, so all are reduced in the same "
+      + "proportion, and 1/2 becomes 3/7."
+}
+
+test "someone eligible who gets nothing is told what stood in the way" {
+  expect told("kid", clan) == [
+    "nearer_heir: Rule R1 gives kid nothing, since al is nearer in the same branch, and inherits.",
+  ]
+  expect told("niece", clan) == [
+    "outranked: Rule R2 gives niece nothing, since rule R1 ranks before it, and takes the remainder.",
+  ]
+  expect told("niece", "ed <pa +flo; pa; flo; sis <pa; niece <sis")
+    == ["nothing_left: Rule R2 gives niece nothing, since the fixed shares leave no remainder."]
+  expect told("inlaw", clan) == ["no_rule: No rule in the table gives inlaw a share."]
+}
+
+test "a condition that isn't met is given with the family's own count" {
+  var table = rules.read(valley)
+  table.fixed_shares.retain(rule => rule.id == "F2")
+  case = Case.new(table, tree_of("ed +flo; flo; al <ed; bo <ed"))
+  at = case.groups.members("spouses")[0]
+  expect explain(table, case, work_out(table, case))[at] == [
+    Reason {
+      kind: :condition_unmet,
+      text: `Rule F2 gives flo nothing, since it needs no eligible "descendants", and this family has 2.`,
+      rule: "F2",
+    },
+  ]
+}
