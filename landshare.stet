@@ -1,6 +1,7 @@
 // Divides an inherited plot among a family, in exact fractions, under a table of rules.
 
 import big { Nat }
+import json { Json }
 
 import ./src/case { Case }
 import ./src/explain { Reason, explain }
@@ -26,6 +27,19 @@ pub data Share {
 // There's a share for everyone but the deceased, in order of id. `whole` is the least denominator
 // that they all have in common.
 pub data Division { whole: Nat, shares: List<Share> }
+
+type Answer = division(Division) | referral(Referral)
+
+Answer is Json
+
+// Takes a table and a family as JSON, and returns `{"division": …}` or `{"referral": …}`.
+export fn divide_json(table_json: [u8], family_json: [u8]) -> Text {
+  division = divide(rules.read(table_json), family.read(family_json)) catch referral {
+    return json.encode(Answer.referral(referral))
+  }
+
+  json.encode(Answer.division(division))
+}
 
 pub fn divide(table: Table, family: Family) -> Division fails Referral {
   // Nothing past this line can see the order in which the people were entered.

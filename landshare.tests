@@ -1,4 +1,3 @@
-import ./src/rules
 import ./src/sketch { family_of }
 
 const valley: [u8] = embed "samples/valley.json"
@@ -47,4 +46,23 @@ test "a lone widow is the heir under one table, and leaves land without one unde
 test "the shares are also given as parts of the least whole" {
   division = divide(rules.read(valley), family_of("ed <ma +flo; ma; flo; al <ed; bo <ed"))
   expect "{division.shares.map(share => share.parts)} of {division.whole}" == "[17, 17, 6, 8] of 48"
+}
+
+test "a case and its answer travel as JSON" {
+  people =
+    `{"id":"1","name":"Ed","survived":false},{"id":"2","name":"Al","survived":true,"parents":["1"]}`
+  expect divide_json(valley, `{"deceased":"1","people":[` + people + "]}")
+    == `{"division":{"whole":"1","shares":[{"id":"2","name":"Al","standing":"inherits","fraction":"1",`
+      + `"parts":"1","reasons":[{"kind":"remainder","text":"Al receives the whole plot, which is all of `
+      + `the remainder, under rule R1: The remainder goes to the children's branches equally.",`
+      + `"rule":"R1","gives":"1"}]}]}}`
+}
+
+test "what can't be read comes back as a referral" {
+  expect divide_json("", "\{}").starts_with(`{"referral":{"kind":"invalid_table"`)
+
+  // Whether someone survived is never guessed, and an unknown field is never skipped.
+  entry = each(`{"id":"1","name":"Ed"}`, `{"id":"1","name":"Ed","survived":false,"parent":"2"}`)
+  expect divide_json(valley, `{"deceased":"1","people":[` + entry + "]}")
+    .starts_with(`{"referral":{"kind":"invalid_family"`)
 }

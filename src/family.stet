@@ -24,6 +24,13 @@ pub data Family { deceased: Text, people: List<Person> }
 
 pub Family is Json
 
+// Reads a family strictly, since a misspelled field that was skipped would change who inherits.
+pub fn read(source: [u8]) -> Family fails Referral {
+  json.decode_strict<Family>(source) catch e {
+    fail invalid([], "The family can't be read: {e.public_message()}")
+  }
+}
+
 // A person with their links, which are places in the tree's `members`, in rising order.
 pub data Member {
   person: Person,
