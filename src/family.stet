@@ -20,7 +20,7 @@ pub data Person {
 pub Person is Ordered
 
 // `people` includes the deceased, and any dead relative who links a living one to them.
-pub data Family { deceased: Text, people: List<Person> }
+pub data Family { deceased: Text, people: List<Person> = [] }
 
 pub Family is Json
 

@@ -1,0 +1,3 @@
+module landshare
+
+go 1.22

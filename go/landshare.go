@@ -1,0 +1,131 @@
+// Package landshare divides an inherited plot among a family, in exact fractions, under a table of
+// rules. It keeps nothing between calls, and any number of goroutines may call it at once.
+package landshare
+
+import (
+	"encoding/json"
+	"fmt"
+	"math/big"
+	"slices"
+	"unicode/utf8"
+)
+
+// A Family includes the deceased, and any dead relative who links a living one to them.
+type Family struct {
+	Deceased string   `json:"deceased"` // an ID
+	People   []Person `json:"people,omitempty"`
+}
+
+type Person struct {
+	ID       string   `json:"id"`
+	Name     string   `json:"name"`
+	Survived bool     `json:"survived"`          // whether they outlived the deceased
+	Parents  []string `json:"parents,omitempty"` // IDs
+	Spouses  []string `json:"spouses,omitempty"` // IDs; one side of a marriage is enough
+	Facts    []string `json:"facts,omitempty"`   // from the table's list, such as "renounced"
+}
+
+// A Division has a share for everyone but the deceased, in order of ID.
+type Division struct {
+	Whole  Parts   `json:"whole"` // the least common denominator of the shares
+	Shares []Share `json:"shares"`
+}
+
+type Share struct {
+	ID       string   `json:"id"`
+	Name     string   `json:"name"`
+	Standing Standing `json:"standing"`
+	Fraction *big.Rat `json:"fraction"`
+	Parts    Parts    `json:"parts"`   // the same amount, out of the division's Whole
+	Reasons  []Reason `json:"reasons"` // never empty
+}
+
+type Standing string
+
+const (
+	Inherits      Standing = "inherits"
+	Excluded      Standing = "excluded"
+	DidNotSurvive Standing = "did_not_survive"
+	NoShare       Standing = "no_share"
+)
+
+// A Reason is one sentence of an explanation. README.md lists the kinds.
+type Reason struct {
+	Kind  string   `json:"kind"`
+	Text  string   `json:"text"`
+	Rule  string   `json:"rule,omitempty"`  // the ID of the rule behind it, if there's one
+	Gives *big.Rat `json:"gives,omitempty"` // the land that it adds to the share, or nil
+}
+
+// Parts is a whole number of any size. In JSON it's a string, so that no reader rounds it.
+type Parts struct{ *big.Int }
+
+func (p Parts) MarshalJSON() ([]byte, error) { return json.Marshal(p.String()) }
+
+func (p *Parts) UnmarshalJSON(data []byte) error {
+	var digits string
+	if err := json.Unmarshal(data, &digits); err != nil {
+		return err
+	}
+	p.Int = new(big.Int)
+	return p.UnmarshalText([]byte(digits))
+}
+
+// A Referral sends the case back to the clerk undivided.
+type Referral struct {
+	Kind    ReferralKind `json:"kind"`
+	Message string       `json:"message"`
+	Rules   []string     `json:"rules"`  // the IDs of the rules that it's about
+	People  []string     `json:"people"` // and of the people
+}
+
+func (r *Referral) Error() string { return r.Message }
+
+type ReferralKind string
+
+const (
+	InvalidFamily ReferralKind = "invalid_family"
+	InvalidTable  ReferralKind = "invalid_table"
+	RulesConflict ReferralKind = "rules_conflict"
+	NoHeir        ReferralKind = "no_heir"
+)
+
+// Divide applies a table of rules, given as JSON, to a family. If the case has to go back to the
+// clerk, the error is a *Referral. Any other error is a fault in the library, or a lack of memory.
+func Divide(table []byte, family Family) (*Division, error) {
+	// encoding/json would replace such bytes, and so could make two different IDs equal.
+	if !family.isUTF8() {
+		return nil, &Referral{Kind: InvalidFamily, Message: "The family has text that isn't UTF-8."}
+	}
+	request, err := json.Marshal(family)
+	if err != nil {
+		return nil, fmt.Errorf("landshare: writing the family: %w", err)
+	}
+	reply, err := call(table, request)
+	if err != nil {
+		return nil, err
+	}
+
+	var answer struct {
+		Division *Division `json:"division"`
+		Referral *Referral `json:"referral"`
+	}
+	if err := json.Unmarshal(reply, &answer); err != nil {
+		return nil, fmt.Errorf("landshare: reading the answer: %w", err)
+	}
+	if answer.Referral != nil {
+		return nil, answer.Referral
+	}
+	return answer.Division, nil
+}
+
+func (f Family) isUTF8() bool {
+	for _, p := range f.People {
+		for _, text := range slices.Concat([]string{p.ID, p.Name}, p.Parents, p.Spouses, p.Facts) {
+			if !utf8.ValidString(text) {
+				return false
+			}
+		}
+	}
+	return utf8.ValidString(f.Deceased)
+}

@@ -1,0 +1,133 @@
+package landshare
+
+import (
+	"encoding/json"
+	"errors"
+	"fmt"
+	"math/big"
+	"os"
+	"reflect"
+	"strings"
+	"sync"
+	"testing"
+)
+
+func valley(t *testing.T) []byte {
+	t.Helper()
+	table, err := os.ReadFile("../samples/valley.json")
+	if err != nil {
+		t.Fatal(err)
+	}
+	return table
+}
+
+func child(id, parent string, survived bool, facts ...string) Person {
+	return Person{ID: id, Name: id, Survived: survived, Parents: []string{parent}, Facts: facts}
+}
+
+// widowAnd returns the family of "ed", who leaves a widow and these relatives.
+func widowAnd(relatives ...Person) Family {
+	couple := []Person{{ID: "ed", Name: "Ed"}, {ID: "flo", Name: "Flóra", Survived: true, Spouses: []string{"ed"}}}
+	return Family{Deceased: "ed", People: append(couple, relatives...)}
+}
+
+// divided also checks, with Go's own arithmetic, what must be true of every division.
+func divided(t *testing.T, table []byte, family Family) *Division {
+	t.Helper()
+	division, err := Divide(table, family)
+	if err != nil {
+		t.Fatal(err)
+	}
+	sum := new(big.Int)
+	for _, share := range division.Shares {
+		sum.Add(sum, share.Parts.Int)
+		if new(big.Rat).SetFrac(share.Parts.Int, division.Whole.Int).Cmp(share.Fraction) != 0 {
+			t.Errorf("%s: the parts differ from the fraction", share.ID)
+		}
+		if len(share.Reasons) == 0 {
+			t.Errorf("%s has no explanation", share.ID)
+		}
+	}
+	if sum.Cmp(division.Whole.Int) != 0 || len(division.Shares) != len(family.People)-1 {
+		t.Errorf("%d shares add up to %v of %v", len(division.Shares), sum, division.Whole)
+	}
+	return division
+}
+
+func TestSharesAndReasonsReachGo(t *testing.T) {
+	division := divided(t, valley(t), widowAnd(
+		child("al", "ed", true), child("kid", "al", true), child("gus", "ed", true, "renounced"),
+		child("bo", "ed", false), child("cy", "bo", true),
+	))
+	var got []string
+	for _, share := range division.Shares {
+		got = append(got, fmt.Sprint(share.Name, " ", share.Fraction.RatString(), " ", share.Reasons[0].Rule))
+	}
+	if want := "al 7/16 R1, bo 0 , cy 7/16 R1, Flóra 1/8 F1, gus 0 E1, kid 0 R1"; strings.Join(got, ", ") != want {
+		t.Errorf("got %q, want %q", got, want)
+	}
+	for at, want := range []Standing{Inherits, DidNotSurvive, Inherits, Inherits, Excluded, NoShare} {
+		if got := division.Shares[at].Standing; got != want {
+			t.Errorf("share %d: got %s, want %s", at, got, want)
+		}
+	}
+}
+
+func TestReferralsReachGo(t *testing.T) {
+	overlapping := []byte(strings.Replace(string(valley(t)), `"at_most": 0`, `"at_most": 1`, 1))
+	for name, c := range map[string]struct {
+		table         []byte
+		family        Family
+		kind          ReferralKind
+		rules, people string
+	}{
+		"no heir":    {valley(t), widowAnd(), NoHeir, "R1 R2", ""},
+		"conflict":   {overlapping, widowAnd(child("al", "ed", true)), RulesConflict, "F1 F2", "flo"},
+		"no table":   {nil, widowAnd(), InvalidTable, "", ""},
+		"bad table":  {[]byte("\xff\x00"), widowAnd(), InvalidTable, "", ""},
+		"no family":  {valley(t), Family{}, InvalidFamily, "", ""},
+		"wrong link": {valley(t), widowAnd(child("al", "eddy", true)), InvalidFamily, "", "al"},
+		"bad bytes":  {valley(t), widowAnd(child("a\xff", "ed", false), child("b", "a\xfe", true)), InvalidFamily, "", ""},
+	} {
+		division, err := Divide(c.table, c.family)
+		var got *Referral
+		if division != nil || !errors.As(err, &got) {
+			t.Fatalf("%s: got %v, %v", name, division, err)
+		}
+		if got.Kind != c.kind || strings.Join(got.Rules, " ") != c.rules || strings.Join(got.People, " ") != c.people {
+			t.Errorf("%s: got %#v", name, got)
+		}
+	}
+}
+
+func TestServiceCanStoreADivisionAsJSON(t *testing.T) {
+	division := divided(t, valley(t), widowAnd(child("al", "ed", true)))
+	stored, _ := json.Marshal(division)
+	var read Division
+	if err := json.Unmarshal(stored, &read); err != nil || !reflect.DeepEqual(&read, division) {
+		t.Errorf("%s read back as %v, %v", stored, read, err)
+	}
+}
+
+func TestManyClerksAtOnce(t *testing.T) {
+	table := valley(t)
+	var clerks sync.WaitGroup
+	for children := 1; children <= 16; children++ {
+		clerks.Add(1)
+		go func() {
+			defer clerks.Done()
+			family := widowAnd()
+			for n := range children {
+				family.People = append(family.People, child(fmt.Sprint("child", n), "ed", true))
+			}
+			for range 100 {
+				division, err := Divide(table, family)
+				if err != nil || division.Shares[0].Fraction.Cmp(big.NewRat(7, int64(8*children))) != 0 {
+					t.Errorf("%d children: got %v, %v", children, division, err)
+					return
+				}
+			}
+		}()
+	}
+	clerks.Wait()
+}
