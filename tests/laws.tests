@@ -1,0 +1,71 @@
+// The rules in NOTES.md, tried on made-up cases.
+
+import random
+
+import ../landshare { divide }
+import ../src/family { Family }
+import ../src/fraction { over_common_denominator }
+import ../src/plot { sum_of }
+import ../src/rules { Table }
+import ./cases { random_family, random_table }
+
+fn answer(table: Table, family: Family) -> Text {
+  "{divide(table, family)}" catch referral { "{referral.kind}: {referral.message}" }
+}
+
+// Gives just who gets what, by name, or else the kind of referral.
+fn gist(table: Table, family: Family) -> Text {
+  division = divide(table, family) catch referral { return referral.kind.name }
+  division.shares.map(share => "{share.name} {share.standing} {share.fraction}").sorted().join(", ")
+}
+
+test "the order of entry changes nothing, not even a word" (seed: u64) {
+  var rng = random.new(seed)
+  table = random_table(edit rng)
+  var family = random_family(edit rng)
+
+  // This may spoil the tree.
+  if rng.chance(0.1) { family.people[0].parents.push("p{rng.below(12)}") }
+  before = answer(table, family)
+
+  rng.shuffle(edit family.people)
+  for edit person in family.people { rng.shuffle(edit person.parents) }
+  expect answer(table, family) == before
+}
+
+// A service may well number the relatives as they're entered.
+test "neither the ids nor the order of the rules change who inherits" (seed: u64) {
+  var rng = random.new(seed)
+  var table = random_table(edit rng), family = random_family(edit rng)
+  before = gist(table, family)
+
+  var ids = family.people.map(person => person.id)
+  rng.shuffle(edit ids)
+  renamed = Map.of_pairs(List.filled_by(ids.size, at => (family.people[at].id, ids[at])))
+  family.deceased = renamed[family.deceased]
+  for edit person in family.people {
+    person.id = renamed[person.id]
+    person.parents = person.parents.map(id => renamed[id])
+    person.spouses = person.spouses.map(id => renamed[id])
+  }
+
+  rng.shuffle(edit table.exclusions)
+  rng.shuffle(edit table.fixed_shares)
+  rng.shuffle(edit table.remainders)
+  expect gist(table, family) == before
+}
+
+test "every relative has reasons, which account for exactly their share" (seed: u64) {
+  var rng = random.new(seed)
+  family = random_family(edit rng)
+  division = divide(random_table(edit rng), family) catch _ { return }
+
+  relatives = family.people.map(person => person.id).filter(id => id != family.deceased)
+  expect division.shares.map(share => share.id) == relatives.sorted()
+  expect sum_of(division.shares.map(share => share.parts)) == division.whole
+  for share in division.shares {
+    given = over_common_denominator(share.reasons.filter_map(reason => reason.gives))
+    expect sum_of(given.numerators).mul(division.whole) == share.parts.mul(given.denominator)
+    expect not share.reasons.is_empty()
+  }
+}
