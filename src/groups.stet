@@ -68,7 +68,7 @@ fn after_step(step: Step, is_start: [Bool], tree: Tree) -> List<Bool> {
     :sibling => siblings(is_start, tree)
     :descendant => forebears(is_start, tree).map(forebear => forebear is not none)
     :ancestor => ancestors(is_start, tree)
-    :anyone => List.filled(tree.size(), true)
+    :anyone => List.filled(tree.size(), is_start.has(true))
   }
 }
 

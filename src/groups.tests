@@ -28,6 +28,10 @@ test "steps follow one another" {
   expect found(Group { path: [:spouse, :child] }) == "bo step"
 }
 
+test "a path that has reached nobody leads to nobody" {
+  expect found(Group { path: [:spouse, :parent, each(Step.all)] }) == ""
+}
+
 test "a path doesn't come back through the deceased" {
   expect found(Group { path: [:parent, :descendant] }) == "half niece sis"
   expect found(Group { path: [:parent, :child, :child] }) == "niece"

@@ -1,0 +1,229 @@
+// Compares the library with a slow model of README.md's words, which calls none of its logic. The
+// model recurses over ids, tries every way that the exclusions could turn out, and has its own
+// fractions.
+
+import random
+
+import ../landshare { Division, divide }
+import ../src/family { Family, Person }
+import ../src/referral { Referral }
+import ../src/rules { Condition, Exclusion, Remainder, Step, Table }
+import ./cases { random_family, random_table }
+
+data Ratio { top: Int = 0, bottom: Int = 1 }
+
+fn ratio(top: Int, bottom: Int) -> Ratio {
+  Ratio { top: top / top.gcd(bottom), bottom: bottom / top.gcd(bottom) }
+}
+
+fn Ratio.plus(self, other: Ratio) -> Ratio {
+  ratio(@top * other.bottom + other.top * @bottom, @bottom * other.bottom)
+}
+
+data Model { table: Table, family: Family }
+
+fn Model.person(self, id: Str) -> Person {
+  @family.people.first_where(person => person.id == id) else panic("the ids are made up to match")
+}
+
+// Whether one step leads from `start` to `end`.
+fn Model.leads(self, step: Step, start: Person, end: Person) -> Bool {
+  if end.id == @family.deceased { return false }
+  match step {
+    :spouse => start.spouses.has(end.id) or end.spouses.has(start.id)
+    :child => end.parents.has(start.id)
+    :parent => start.parents.has(end.id)
+    :sibling => start.id != end.id and start.parents.any(id => end.parents.has(id))
+    :descendant => end.parents.any(id => id == start.id or @leads(step, start, @person(id)))
+    :ancestor => start.parents.any(id => {
+      id == end.id or (id != @family.deceased and @leads(step, @person(id), end))
+    })
+    :anyone => true
+  }
+}
+
+fn Model.group(self, name: Str) -> List<Person> {
+  group = @table.groups[name]
+  var found: List<Person> = [@person(@family.deceased)]
+  for step in group.path {
+    found = @family.people.filter(end => found.any(start => @leads(step, start, end)))
+  }
+
+  found.filter(person => {
+    group.having.all(fact => person.facts.has(fact))
+      and group.lacking.all(fact => not person.facts.has(fact))
+  })
+}
+
+fn Model.covers(self, rule: Exclusion, person: Person) -> Bool {
+  person.survived and @group(rule.group).any(named => {
+    named.id == person.id or (rule.descendants_too and @leads(:descendant, named, person))
+  })
+}
+
+fn Model.meets(self, when: [Condition], eligible: [Text]) -> Bool {
+  when.all(condition => {
+    count = @group(condition.group).count(person => {
+      eligible.has(person.id) or (condition.counts_excluded and person.survived)
+    })
+
+    condition.at_least <= count <= (condition.at_most else count)
+  })
+}
+
+// Returns each list of eligible people under which just the rules that exclude the others apply.
+fn Model.consistent_outcomes(self) -> List<List<Text>> {
+  var found = List<List<Text>>()
+  rules = @table.exclusions
+  for bits in 0..(1 << rules.size) {
+    applied = List
+      .filled_by(rules.size, at => at)
+      .filter(at => ((bits >> at) & 1) == 1)
+      .map(at => rules[at])
+    eligible = @family.people
+      .filter(person => person.survived and not applied.any(rule => @covers(rule, person)))
+      .map(person => person.id)
+    if rules.filter(rule => @meets(rule.when, eligible)) == applied { found.push(eligible) }
+  }
+
+  found
+}
+
+fn Model.children(self, parent: Person) -> List<Person> {
+  @family.people.filter(person => @leads(:child, parent, person))
+}
+
+fn Model.has_heir(self, head: Person, rule: Remainder, eligible: [Text]) -> Bool {
+  eligible.has(head.id)
+    or (rule.passes_down and @children(head).any(child => @has_heir(child, rule, eligible)))
+}
+
+fn Model.hand_down(
+  self,
+  land: Ratio,
+  heads: [Person],
+  rule: Remainder,
+  eligible: [Text],
+  edit shares: Map<Text, Ratio>,
+) {
+  branches = heads.filter(head => @has_heir(head, rule, eligible))
+  part = ratio(land.top, land.bottom * branches.size)
+  for head in branches {
+    if eligible.has(head.id) {
+      shares[head.id] = part.plus(shares.get(head.id) else Ratio {})
+    } else {
+      @hand_down(part, @children(head), rule, eligible, edit shares)
+    }
+  }
+}
+
+fn Model.divide(self, eligible: [Text]) -> Text {
+  var shares = Map<Text, Ratio>(), sum = Ratio {}
+  for rule in @table.fixed_shares.filter(rule => @meets(rule.when, eligible)) {
+    takers = @group(rule.group).filter(person => eligible.has(person.id))
+    top = "{rule.share.numerator}".to_int() else panic("it's small")
+    bottom = "{rule.share.denominator}".to_int() else panic("it's small")
+    for taker in takers {
+      if shares.has(taker.id) { return "rules_conflict" }
+      shares[taker.id] = ratio(top, if rule.each { bottom } else { bottom * takers.size })
+      sum = sum.plus(shares[taker.id])
+    }
+  }
+
+  if sum.top >= sum.bottom {
+    return written(
+      shares.map((id, share) => (id, ratio(share.top * sum.bottom, share.bottom * sum.top)))
+    )
+  }
+
+  open = @table.remainders.filter(rule => {
+    @meets(rule.when, eligible) and @group(rule.group).any(head => @has_heir(head, rule, eligible))
+  })
+
+  if open.is_empty() { return "no_heir" }
+  [rule] =
+    open.filter(one => open.all(other => one.rank <= other.rank)) else return "rules_conflict"
+  @hand_down(
+    ratio(sum.bottom - sum.top, sum.bottom),
+    @group(rule.group),
+    rule,
+    eligible,
+    edit shares,
+  )
+  written(shares.map((id, share) => (id, share)))
+}
+
+fn written(shares: [(Text, Ratio)]) -> Text {
+  shares.map(((id, share)) => "{id}={share.top}/{share.bottom}").sorted().join(" ")
+}
+
+// Each of the rules that are blamed has to count someone whom one of them could exclude.
+fn Model.expect_deadlock(self, referral: Referral) {
+  blamed = @table.exclusions.filter(rule => referral.rules.has(rule.id))
+  for rule in blamed {
+    expect rule.when.any(condition => {
+      not condition.counts_excluded
+        and @group(condition.group).any(person => blamed.any(other => @covers(other, person)))
+    })
+  }
+}
+
+fn Model.expect_division(self, division: Division) {
+  outcomes = @consistent_outcomes()
+  expect outcomes.size == 1
+  heirs = division.shares.filter(share => share.standing is :inherits)
+  expect heirs
+      .map(share => "{share.id}={share.fraction.numerator}/{share.fraction.denominator}")
+      .sorted()
+      .join(" ")
+    == @divide(outcomes[0])
+
+  for share in division.shares {
+    bars = @table.exclusions.filter(
+      rule => @covers(rule, @person(share.id)) and @meets(rule.when, outcomes[0])
+    )
+    told =
+      share.reasons.filter(reason => reason.kind is :excluded).filter_map(reason => reason.rule)
+    expect told == bars.map(rule => rule.id)
+    expect (share.standing is :excluded) == not bars.is_empty()
+
+    // Nobody whom a rule names is told that there's no rule for them.
+    if share.reasons[0].kind is :no_rule {
+      named =
+        @table.fixed_shares.map(rule => rule.group) + @table.remainders.map(rule => rule.group)
+      expect not named.any(name => @group(name).has(@person(share.id)))
+    }
+  }
+}
+
+// Returns the kinds of outcome that the case had.
+fn compare(seed: Int) -> List<Text> {
+  var rng = random.new(seed)
+  model = Model { table: random_table(edit rng), family: random_family(edit rng) }
+  division = divide(model.table, model.family) catch referral {
+    if referral.rules.any(id => id.starts_with("E")) {
+      model.expect_deadlock(referral)
+      return ["deadlock"]
+    }
+
+    outcomes = model.consistent_outcomes()
+    expect outcomes.size == 1 and model.divide(outcomes[0]) == referral.kind.name
+    return [referral.kind.name]
+  }
+
+  model.expect_division(division)
+  division.shares.flat_map(share => share.reasons.map(reason => "{reason.kind.name}"))
+}
+
+test "the library agrees with the model" (seed: Int) { _ = compare(seed) }
+
+test "it agrees on fixed cases, which reach every kind of reason and referral" {
+  set_time_limit(120s)
+  var seen = Set<Text>()
+  for seed in 0..3_000 { seen.extend(compare(seed)) }
+
+  expect seen.keys().sorted().join(" ")
+    == "condition_unmet deadlock did_not_survive excluded "
+      + "fixed_share nearer_heir no_heir no_rule nothing_left outranked passed_down reduced remainder "
+      + "rules_conflict"
+}
