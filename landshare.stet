@@ -8,7 +8,7 @@ import ./src/explain { Reason, explain }
 import ./src/family { Family, Person, Tree }
 import ./src/fraction { Fraction }
 import ./src/outcome { work_out }
-import ./src/plot { Plot }
+import ./src/plot { Plot, total }
 import ./src/referral { Referral }
 import ./src/rules { Table }
 
@@ -41,17 +41,41 @@ export fn divide_json(table_json: [u8], family_json: [u8]) -> Text {
   json.encode(Answer.division(division))
 }
 
+// The shares are the whole plot, and each fraction is exactly its parts.
+spec fn Division.adds_up(self) -> Bool {
+  @whole.value() > 0
+    and @shares.sum(share => share.parts.value()) == @whole.value()
+    and every share in @shares { share.fraction.equals(share.parts.value(), @whole.value()) }
+}
+
+// Nobody who is marked as dead or excluded has any land.
+spec fn Share.has_land_only_as_heir(self) -> Bool {
+  (@parts.value() > 0) == (@standing is :inherits)
+}
+
 pub fn divide(table: Table, family: Family) -> Division fails Referral {
+  claim if succeeds { result.adds_up() }
+  claim if succeeds {
+    every share in result.shares { share.has_land_only_as_heir() }
+  }
+
   // Nothing past this line can see the order in which the people were entered.
   divide_sorted(table, family.deceased, family.people.sorted())
 }
 
 fn divide_sorted(table: Table, deceased: Str, people: [Person]) -> Division {
+  claim if succeeds { result.adds_up() }
+  claim if succeeds {
+    every share in result.shares { share.has_land_only_as_heir() }
+  }
+
   case = Case.new(table, Tree.new(deceased, people))
   outcome = work_out(table, case)
   reasons = explain(table, case, outcome)
 
   var shares = List.filled_by(case.tree.size(), at => share_of(at, case, outcome.plot, reasons[at]))
+  proof parts_are_the_plot(shares, outcome.plot.held)
+  prove shares[case.tree.deceased].parts.value() == 0
   _ = shares.remove(case.tree.deceased)
   shares.sort_by(share => share.id[..])
   Division { whole: outcome.plot.whole, shares }
@@ -74,4 +98,13 @@ table standing_of(survived: Bool, is_eligible: Bool, has_land: Bool) -> Standing
   true  | false | _     => :excluded
   true  | true  | false => :no_share
   true  | true  | true  => :inherits
+}
+
+proof fn parts_are_the_plot(shares: [Share], held: [Nat]) {
+  require shares.size == held.size, every at, share in shares { share.parts == held[at] }
+  claim shares.sum(share => share.parts.value()) == total(held)
+
+  if held.size > 0 {
+    parts_are_the_plot(shares[..held.size - 1], held[..held.size - 1])
+  }
 }

@@ -13,6 +13,10 @@ pub type Case {
   pub readonly is_eligible: List<Bool>,
   pub readonly bars: List<List<Bar>>,
 }
+  claim @is_eligible.size == @tree.members.size and @bars.size == @tree.members.size
+  claim every at, member in @tree.members {
+    @is_eligible[at] == (member.person.survived and @bars[at].is_empty())
+  }
 
 pub fn Case.new(table: Table, take tree: Tree) -> Case fails Referral {
   table.check()
@@ -23,6 +27,8 @@ pub fn Case.new(table: Table, take tree: Tree) -> Case fails Referral {
 
 // Returns the members of a group who survived and aren't excluded.
 pub fn Case.eligible_in(self, group: Str) -> List<Size> {
+  claim every at in result { at < @is_eligible.size and @is_eligible[at] }
+
   @groups.members(group).filter(at => @is_eligible[at])
 }
 

@@ -20,6 +20,16 @@ pub data Verdicts { is_eligible: List<Bool>, bars: List<List<Bar>> }
 data Outlook { must_apply: List<Bool>, may_apply: List<Bool> }
 
 pub fn settle(rules: [Exclusion], tree: Tree, groups: Groups) -> Verdicts fails Referral {
+  claim if succeeds {
+    result.is_eligible.size == tree.size() and result.bars.size == tree.size()
+  }
+
+  claim if succeeds {
+    every at, member in tree.members {
+      result.is_eligible[at] == (member.person.survived and result.bars[at].is_empty())
+    }
+  }
+
   threats = possible_bars(rules, tree, groups)
   var outlook = Outlook {
     must_apply: List.filled(rules.size, false),
@@ -42,6 +52,8 @@ pub fn settle(rules: [Exclusion], tree: Tree, groups: Groups) -> Verdicts fails 
 
 // Returns the bars that each person would have if every rule's conditions were met.
 fn possible_bars(rules: [Exclusion], tree: Tree, groups: Groups) -> List<List<Bar>> {
+  claim result.size == tree.size()
+
   var threats = List.filled(tree.size(), List<Bar>())
   for index, rule in rules {
     is_named = tree.marking(groups.members(rule.group))

@@ -11,13 +11,22 @@ pub data Award { rule: Size, share: Fraction, takers: Size }
 
 // Returns each person's award, if they have one.
 pub fn award(rules: [FixedShare], case: Case) -> List<Award?> fails Referral {
+  claim if succeeds { result.size == case.tree.size() }
+  claim if succeeds {
+    every at, own in result { own is none or case.is_eligible[at] }
+  }
+
   var offers = List.filled(case.tree.size(), List<Award>())
   for index, rule in rules {
+    invariant only_for_eligible(offers, case)
+
     takers = case.eligible_in(rule.group)
     if takers.is_empty() or case.first_unmet(rule.when) is not none { continue }
 
     share = if rule.each { rule.share } else { rule.share.divided_by(takers.size) }
     for at in takers {
+      invariant only_for_eligible(offers, case)
+
       offers[at].push(Award { rule: index, share, takers: takers.size })
     }
   }
@@ -34,4 +43,9 @@ pub fn award(rules: [FixedShare], case: Case) -> List<Award?> fails Referral {
   }
 
   offers.map(own => own.first())
+}
+
+spec fn only_for_eligible(offers: [List<Award>], case: Case) -> Bool {
+  offers.size == case.tree.size()
+    and every at, own in offers { own.is_empty() or case.is_eligible[at] }
 }

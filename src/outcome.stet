@@ -5,7 +5,7 @@ import ./fixed { Award, award }
 import ./fraction { Fraction, over_common_denominator }
 import ./plot { Plot, sum_of }
 import ./referral { Referral }
-import ./remainder { Descent, distribute }
+import ./remainder { Descent, distribute, is_settled }
 import ./rules { Table }
 
 pub data Outcome {
@@ -20,6 +20,8 @@ pub data Outcome {
 }
 
 pub fn work_out(table: Table, case: Case) -> Outcome fails Referral {
+  claim if succeeds { is_settled(result.plot, case) }
+
   awards = award(table.fixed_shares, case)
   asked = over_common_denominator(awards.map(own => own?.share else Fraction.zero()))
   after_fixed = Plot.new(asked, owner: case.tree.deceased)

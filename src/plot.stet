@@ -47,9 +47,12 @@ pub fn Plot.share_of(self, holder: Size) -> Fraction {
 
 // Moves all that `giver` holds to the `takers`, in equal amounts.
 pub fn Plot.split(edit self, giver: Size, takers: [Size]) {
-  require giver < @held.size, not takers.is_empty()
-  require every taker in takers { taker < @held.size and taker != giver }
+  proved require giver < @held.size and not takers.is_empty()
+  proved require every taker in takers { taker < @held.size and taker != giver }
   claim @held.size == (old @held).size and @held[giver].value() == 0
+  claim every at, parts in old @held {
+    if parts.value() == 0 and not takers.has(at) { @held[at].value() == 0 }
+  }
 
   // Each taker's share grows by the giver's share over the number of takers, and no other changes.
   claim every at, parts in old @held {
@@ -123,6 +126,7 @@ fn Plot.hand_out(edit self, giver: Size, takers: [Size], portion: Nat) {
 // Returns the same shares, with the plot cut into as few parts as possible.
 pub fn Plot.in_fewest_parts(self) -> Plot {
   claim result.held.size == @held.size
+  claim every at, parts in @held { (result.held[at].value() == 0) == (parts.value() == 0) }
   claim every at, parts in @held {
     result.held[at].value() * @whole.value() == parts.value() * result.whole.value()
   }

@@ -12,8 +12,24 @@ pub data Transfer { giver: Size, takers: List<Size>, amount: Fraction }
 // How the remainder was passed down, under the rule at this place among the remainders.
 pub data Descent { rule: Size, transfers: List<Transfer> }
 
+// Whether all the land is held by people who may inherit, or else still by the deceased.
+pub spec fn awaits_remainder(plot: Plot, case: Case) -> Bool {
+  plot.held.size == case.tree.size() and every at, parts in plot.held {
+    parts.value() == 0 or case.is_eligible[at] or at == case.tree.deceased
+  }
+}
+
+// Whether all the land is held by people who may inherit.
+pub spec fn is_settled(plot: Plot, case: Case) -> Bool {
+  plot.held.size == case.tree.size()
+    and every at, parts in plot.held { parts.value() == 0 or case.is_eligible[at] }
+}
+
 // Hands on all that the deceased still holds. Returns none if that's nothing.
 pub fn distribute(edit plot: Plot, rules: [Remainder], case: Case) -> Descent? fails Referral {
+  proved require awaits_remainder(plot, case)
+  claim if succeeds { is_settled(plot, case) }
+
   if plot.held[case.tree.deceased].is_zero() { return none }
 
   rule = choose(rules, case, plot.share_of(case.tree.deceased))
@@ -23,10 +39,16 @@ pub fn distribute(edit plot: Plot, rules: [Remainder], case: Case) -> Descent? f
 // Returns, for each person, whether land that reached them would find an heir: the person
 // themself, or someone who stands in for them.
 fn branches_with_heirs(rule: Remainder, case: Case) -> List<Bool> {
+  claim result.size == case.tree.size()
+  claim every at in 0..result.size { is_sound_at(at, result, case) }
+
   var has_heir = copy case.is_eligible
   if not rule.passes_down { return has_heir }
 
   for at, member in reverse case.tree.members {
+    invariant has_heir.size == case.tree.size()
+    invariant every i in 0..has_heir.size { is_sound_at(i, has_heir, case) }
+
     if at != case.tree.deceased and member.children.any(child => has_heir[child]) {
       has_heir[at] = true
     }
@@ -35,14 +57,31 @@ fn branches_with_heirs(rule: Remainder, case: Case) -> List<Bool> {
   has_heir
 }
 
-fn can_take(rule: Remainder, case: Case) -> Bool {
+// Everyone eligible is marked, and anyone else only if they have a marked child.
+spec fn is_sound_at(at: Int, has_heir: [Bool], case: Case) -> Bool {
+  if case.is_eligible[at] { return has_heir[at] }
+  not has_heir[at]
+    or (at != case.tree.deceased
+      and any child in case.tree.members[at].children { has_heir[child] })
+}
+
+// Returns the members of the rule's group whose branches have an heir.
+fn heads_with_heirs(rule: Remainder, case: Case) -> List<Size> {
   has_heir = branches_with_heirs(rule, case)
-  case.first_unmet(rule.when) is none and case.groups.members(rule.group).any(at => has_heir[at])
+  case.groups.members(rule.group).filter(at => has_heir[at])
+}
+
+fn can_take(rule: Remainder, case: Case) -> Bool {
+  case.first_unmet(rule.when) is none and not heads_with_heirs(rule, case).is_empty()
 }
 
 fn choose(rules: [Remainder], case: Case, rest: Fraction) -> Size {
+  claim if succeeds { result < rules.size and can_take(rules[result], case) }
+
   var open = List<Size>()
   for index, rule in rules {
+    invariant every i in open { i < rules.size and can_take(rules[i], case) }
+
     if can_take(rule, case) { open.push(index) }
   }
 
@@ -77,11 +116,19 @@ fn no_heir(rules: [Remainder], case: Case, rest: Fraction) -> Referral {
 
 // Parents come first in the tree, so all that's due to someone has arrived before they pass it on.
 fn pass_down(edit plot: Plot, rule: Remainder, case: Case) -> List<Transfer> {
+  proved require can_take(rule, case) and awaits_remainder(plot, case)
+  claim is_settled(plot, case)
+
   has_heir = branches_with_heirs(rule, case)
-  heads = case.groups.members(rule.group).filter(at => has_heir[at])
+  heads = heads_with_heirs(rule, case)
   var transfers: List<Transfer> = [transfer(edit plot, case.tree.deceased, heads)]
 
   for at, member in case.tree.members {
+    invariant plot.held.size == case.tree.size()
+    invariant every i, parts in plot.held {
+      parts.value() == 0 or case.is_eligible[i] or (i >= at and has_heir[i])
+    }
+
     if case.is_eligible[at] or plot.held[at].is_zero() { continue }
     transfers.push(transfer(edit plot, at, member.children.filter(child => has_heir[child])))
   }
@@ -89,7 +136,7 @@ fn pass_down(edit plot: Plot, rule: Remainder, case: Case) -> List<Transfer> {
   transfers
 }
 
-fn transfer(edit plot: Plot, giver: Size, take takers: List<Size>) -> Transfer {
+inline fn transfer(edit plot: Plot, giver: Size, take takers: List<Size>) -> Transfer {
   amount = plot.share_of(giver)
   plot.split(giver, takers)
   Transfer { giver, takers, amount }
