@@ -34,11 +34,9 @@ Answer is Json
 
 // Takes a table and a family as JSON, and returns `{"division": …}` or `{"referral": …}`.
 export fn divide_json(table_json: [u8], family_json: [u8]) -> Text {
-  division = divide(rules.read(table_json), family.read(family_json)) catch referral {
-    return json.encode(Answer.referral(referral))
-  }
-
-  json.encode(Answer.division(division))
+  json.encode(answer(rules.read(table_json), family.read(family_json)) catch referral {
+    Answer.referral(referral)
+  })
 }
 
 // The shares are the whole plot, and each fraction is exactly its parts.
@@ -60,7 +58,27 @@ pub fn divide(table: Table, family: Family) -> Division fails Referral {
   }
 
   // Nothing past this line can see the order in which the people were entered.
-  divide_sorted(table, family.deceased, family.people.sorted())
+  divide_sorted(table, family.deceased, by_id(family.people))
+}
+
+fn by_id(people: [Person]) -> List<Person> { people.sorted_by(person => person.id) }
+
+// Two different people with one id are refused, which is only tested.
+pub proof fn order_of_entry_is_ignored(table: Table, one: Family, other: Family) {
+  require one.deceased == other.deceased, is_permutation(one.people, other.people)
+  require every a in one.people {
+    every b in one.people { a.id != b.id or a == b }
+  }
+
+  claim if answer(table, one) returns first {
+    if answer(table, other) returns second { first == second }
+  }
+
+  permutation_sorted(by_id(one.people), by_id(other.people), (a, b) => a.id < b.id)
+}
+
+fn answer(table: Table, family: Family) -> Answer {
+  Answer.division(divide(table, family) catch referral { return :referral(referral) })
 }
 
 fn divide_sorted(table: Table, deceased: Str, people: [Person]) -> Division {

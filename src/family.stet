@@ -17,8 +17,6 @@ pub data Person {
   facts: List<Text> = [],
 }
 
-pub Person is Ordered
-
 // `people` includes the deceased, and any dead relative who links a living one to them.
 pub data Family { deceased: Text, people: List<Person> = [] }
 
@@ -63,6 +61,11 @@ pub fn Tree.marking(self, places: [Size]) -> List<Bool> {
 }
 
 pub fn Tree.new(deceased_id: Str, people: [Person]) -> Tree fails Referral {
+  without_id = people.filter(person => person.id.is_blank()).map(person => "\"{person.name}\"")
+  if not without_id.is_empty() {
+    fail invalid([], "No id is entered for {listed(without_id.sorted())}.")
+  }
+
   ordered = parents_first(people)
   places = places_by_id(ordered)
   deceased = places.get(deceased_id)
@@ -83,7 +86,6 @@ fn invalid(take people: List<Text>, take message: Text) -> Referral {
 fn places_by_id(people: [Person]) -> Map<Text, Size> {
   var places = Map<Text, Size>()
   for at, person in people {
-    if person.id.is_blank() { fail invalid([person.id], "\"{person.name}\" has no id.") }
     if places.has(person.id) {
       fail invalid([person.id], "Two people have the id \"{person.id}\".")
     }

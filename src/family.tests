@@ -51,5 +51,5 @@ test "the deceased has to be entered, and dead" {
 test "everyone needs an id" {
   var family = family_of("ed; bo <ed")
   family.people[1].id = " "
-  expect refusal(family) == `"bo" has no id.`
+  expect refusal(family) == `No id is entered for "bo".`
 }

@@ -26,6 +26,16 @@ test "the order of entry changes nothing, not even a word" (seed: u64) {
 
   // This may spoil the tree.
   if rng.chance(0.1) { family.people[0].parents.push("p{rng.below(12)}") }
+
+  // So may this, with ids that are blank or shared.
+  if rng.chance(0.2) {
+    for edit person in family.people {
+      if rng.chance(0.3) {
+        person.id = if rng.chance(0.5) { "" } else { "p0" }
+      }
+    }
+  }
+
   before = answer(table, family)
 
   rng.shuffle(edit family.people)
