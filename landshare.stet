@@ -51,10 +51,24 @@ spec fn Share.has_land_only_as_heir(self) -> Bool {
   (@parts.value() > 0) == (@standing is :inherits)
 }
 
+spec fn Share.is_explained(self, table: Table) -> Bool {
+  not @reasons.is_empty() and if @standing is :excluded { @reasons[0].names_exclusion(table) }
+}
+
+spec fn Share.is_for_one_of(self, people: [Person]) -> Bool {
+  any person in people {
+    person.id == @id and person.survived == (@standing is not :did_not_survive)
+  }
+}
+
 pub fn divide(table: Table, family: Family) -> Division fails Referral {
   claim if succeeds { result.adds_up() }
   claim if succeeds {
-    every share in result.shares { share.has_land_only_as_heir() }
+    every share in result.shares {
+      share.has_land_only_as_heir()
+        and share.is_explained(table)
+        and share.is_for_one_of(family.people)
+    }
   }
 
   // Nothing past this line can see the order in which the people were entered.
@@ -84,7 +98,9 @@ fn answer(table: Table, family: Family) -> Answer {
 fn divide_sorted(table: Table, deceased: Str, people: [Person]) -> Division {
   claim if succeeds { result.adds_up() }
   claim if succeeds {
-    every share in result.shares { share.has_land_only_as_heir() }
+    every share in result.shares {
+      share.has_land_only_as_heir() and share.is_explained(table) and share.is_for_one_of(people)
+    }
   }
 
   case = Case.new(table, Tree.new(deceased, people))
@@ -94,6 +110,10 @@ fn divide_sorted(table: Table, deceased: Str, people: [Person]) -> Division {
   var shares = List.filled_by(case.tree.size(), at => share_of(at, case, outcome.plot, reasons[at]))
   proof parts_are_the_plot(shares, outcome.plot.held)
   prove shares[case.tree.deceased].parts.value() == 0
+  prove every at, share in shares { share.is_for_one_of(people) } by {
+    prove people.has(case.tree.members[at].person)
+  }
+
   _ = shares.remove(case.tree.deceased)
   shares.sort_by(share => share.id[..])
   Division { whole: outcome.plot.whole, shares }

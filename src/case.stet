@@ -19,6 +19,8 @@ pub type Case {
   }
 
 pub fn Case.new(table: Table, take tree: Tree) -> Case fails Referral {
+  claim if succeeds { result.tree == tree }
+
   table.check()
   groups = Groups.new(table, tree)
   verdicts = settle(table.exclusions, tree, groups)

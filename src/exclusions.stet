@@ -30,6 +30,14 @@ pub fn settle(rules: [Exclusion], tree: Tree, groups: Groups) -> Verdicts fails 
     }
   }
 
+  // A rule bars those it covers exactly if its conditions are met once all the exclusions are made.
+  claim if succeeds {
+    every at, own in possible_bars(rules, tree, groups) {
+      result.bars[at]
+        == own.filter(bar => is_met(rules[bar.rule], result.is_eligible, tree, groups))
+    }
+  }
+
   threats = possible_bars(rules, tree, groups)
   var outlook = Outlook {
     must_apply: List.filled(rules.size, false),
@@ -42,6 +50,20 @@ pub fn settle(rules: [Exclusion], tree: Tree, groups: Groups) -> Verdicts fails 
     next = outlook_between(fewest, most, rules, tree, groups)
     if fewest == most and next == outlook {
       bars = threats.map(own => own.filter(bar => outlook.must_apply[bar.rule]))
+      prove every index, rule in rules {
+        outlook.must_apply[index] == is_met(rule, most, tree, groups)
+      }
+
+      prove every at, own in threats {
+        bars[at] == own.filter(bar => is_met(rules[bar.rule], most, tree, groups))
+      } by {
+        filter_same(
+          own,
+          bar => outlook.must_apply[bar.rule],
+          bar => is_met(rules[bar.rule], most, tree, groups),
+        )
+      }
+
       return Verdicts { is_eligible: most, bars }
     }
 
@@ -50,9 +72,16 @@ pub fn settle(rules: [Exclusion], tree: Tree, groups: Groups) -> Verdicts fails 
   }
 }
 
+spec fn is_met(rule: Exclusion, is_eligible: [Bool], tree: Tree, groups: Groups) -> Bool {
+  every condition in rule.when { condition.allows(groups.count(condition, tree, is_eligible)) }
+}
+
 // Returns the bars that each person would have if every rule's conditions were met.
 fn possible_bars(rules: [Exclusion], tree: Tree, groups: Groups) -> List<List<Bar>> {
   claim result.size == tree.size()
+  claim every own in result {
+    every bar in own { bar.rule < rules.size }
+  }
 
   var threats = List.filled(tree.size(), List<Bar>())
   for index, rule in rules {
@@ -84,6 +113,12 @@ fn outlook_between(
   tree: Tree,
   groups: Groups,
 ) -> Outlook {
+  claim result.must_apply.size == rules.size
+  claim every index, rule in rules {
+    result.must_apply[index]
+      == (is_met(rule, fewest, tree, groups) and is_met(rule, most, tree, groups))
+  }
+
   must_apply = rules.map(rule => rule.when.all(condition => {
     condition.allows(groups.count(condition, tree, fewest))
       and condition.allows(groups.count(condition, tree, most))

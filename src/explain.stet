@@ -26,9 +26,30 @@ pub type Kind =
 // `rule` is a rule's id. What a person's reasons `give` adds up to their share.
 pub data Reason { kind: Kind, text: Text, rule: Text? = none, gives: Fraction? = none }
 
+pub spec fn Reason.names_exclusion(self, table: Table) -> Bool {
+  @kind is :excluded and any rule in table.exclusions { @rule == rule.id }
+}
+
 // Returns each person's reasons.
 pub fn explain(table: Table, case: Case, outcome: Outcome) -> List<List<Reason>> {
-  var reasons = List.filled_by(case.tree.size(), at => why_ineligible(at, table, case))
+  claim result.size == case.tree.size()
+  claim every at, own in result {
+    not own.is_empty()
+      and if case.tree.members[at].person.survived and not case.is_eligible[at] {
+        own[0].names_exclusion(table)
+      }
+  }
+
+  about_land = land_reasons(table, case, outcome)
+  List.filled_by(case.tree.size(), at => {
+    own = why_ineligible(at, table, case) + about_land[at]
+    if own.is_empty() { [why_no_rule(at, case)] } else { own }
+  })
+}
+
+// Returns what the rules that give land did for each person, or why they did nothing.
+fn land_reasons(table: Table, case: Case, outcome: Outcome) -> List<List<Reason>> {
+  var reasons = List.filled(case.tree.size(), List<Reason>())
 
   for at, award in outcome.awards {
     if award is some(given) {
@@ -53,6 +74,8 @@ fn why_ineligible(at: Size, table: Table, case: Case) -> List<Reason> {
 }
 
 fn why_excluded(at: Size, bar: Bar, table: Table, case: Case) -> Reason {
+  claim result.names_exclusion(table)
+
   rule = table.exclusions[bar.rule]
   line = if bar.forebear is some(forebear) {
     ", as a descendant of {name(forebear, case)},"
@@ -120,9 +143,9 @@ fn add_transfers(edit reasons: List<List<Reason>>, descent: Descent, table: Tabl
   }
 }
 
-// Tells those who have no reasons yet why each rule that could reach them gave them nothing.
+// Tells those who are eligible, but have no land, why each rule that could reach them gave nothing.
 fn add_why_nothing(edit reasons: List<List<Reason>>, table: Table, case: Case, outcome: Outcome) {
-  is_left_out = reasons.map(own => own.is_empty())
+  is_left_out = List.filled_by(reasons.size, at => case.is_eligible[at] and reasons[at].is_empty())
 
   for rule in table.fixed_shares {
     obstacle = unmet(rule.when, case) else continue
@@ -138,12 +161,10 @@ fn add_why_nothing(edit reasons: List<List<Reason>>, table: Table, case: Case, o
       }
     }
   }
+}
 
-  for at in 0..reasons.size {
-    if not reasons[at].is_empty() { continue }
-    text = "No rule in the table gives {name(at, case)} a share."
-    reasons[at].push(Reason { kind: :no_rule, text })
-  }
+fn why_no_rule(at: Size, case: Case) -> Reason {
+  Reason { kind: :no_rule, text: "No rule in the table gives {name(at, case)} a share." }
 }
 
 // What keeps a rule from giving someone land. `why` follows the word "since".

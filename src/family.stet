@@ -61,6 +61,11 @@ pub fn Tree.marking(self, places: [Size]) -> List<Bool> {
 }
 
 pub fn Tree.new(deceased_id: Str, people: [Person]) -> Tree fails Referral {
+  claim if succeeds { result.members.size == people.size }
+  claim if succeeds {
+    every member in result.members { people.has(member.person) }
+  }
+
   without_id = people.filter(person => person.id.is_blank()).map(person => "\"{person.name}\"")
   if not without_id.is_empty() {
     fail invalid([], "No id is entered for {listed(without_id.sorted())}.")
@@ -118,6 +123,10 @@ fn without_repeats(take places: List<Size>) -> List<Size> {
 }
 
 fn parents_first(people: [Person]) -> List<Person> {
+  claim if succeeds {
+    result.size == people.size and every person in result { people.has(person) }
+  }
+
   places = places_by_id(people)
   var ancestry = Graph.new()
   for person in people {
@@ -133,7 +142,13 @@ fn parents_first(people: [Person]) -> List<Person> {
   order.map(at => people[at])
 }
 
+spec fn holds_just(members: [Member], people: [Person]) -> Bool {
+  members.size == people.size and every at, member in members { member.person == people[at] }
+}
+
 fn linked(people: [Person], places: Map<Text, Size>) -> List<Member> {
+  claim if succeeds { holds_just(result, people) }
+
   var namesakes = Map<Text, Int>()
   for person in people { namesakes.increment(person.name) }
 
