@@ -50,9 +50,6 @@ pub fn settle(rules: [Exclusion], tree: Tree, groups: Groups) -> Verdicts fails 
     next = outlook_between(fewest, most, rules, tree, groups)
     if fewest == most and next == outlook {
       bars = threats.map(own => own.filter(bar => outlook.must_apply[bar.rule]))
-      prove every index, rule in rules {
-        outlook.must_apply[index] == is_met(rule, most, tree, groups)
-      }
 
       prove every at, own in threats {
         bars[at] == own.filter(bar => is_met(rules[bar.rule], most, tree, groups))

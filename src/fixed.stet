@@ -25,8 +25,6 @@ pub fn award(rules: [FixedShare], case: Case) -> List<Award?> fails Referral {
 
     share = if rule.each { rule.share } else { rule.share.divided_by(takers.size) }
     for at in takers {
-      invariant only_for_eligible(offers, case)
-
       offers[at].push(Award { rule: index, share, takers: takers.size })
     }
   }

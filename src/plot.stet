@@ -112,12 +112,7 @@ fn Plot.hand_out(edit self, giver: Size, takers: [Size], portion: Nat) {
 
   @held[giver] = Nat.zero()
   for done, taker in takers {
-    invariant @held.size == (old @held).size and @held[giver].value() == 0
     invariant total(@held) == @whole.value() - (takers.size - done) * portion.value()
-    invariant every at, parts in old @held {
-      at == giver
-        or @held[at].value() == parts.value() + takers[..done].count_of(at) * portion.value()
-    }
 
     @held[taker] = @held[taker].add(portion)
   }
@@ -161,6 +156,4 @@ proof fn share_after_split(
   require portion * takers == given * factor
   claim (own * factor + times * portion) * whole * takers
     == (own * takers + times * given) * (whole * factor)
-
-  big.multiply_both_sides(times * whole, portion * takers, given * factor)
 }

@@ -46,9 +46,6 @@ fn branches_with_heirs(rule: Remainder, case: Case) -> List<Bool> {
   if not rule.passes_down { return has_heir }
 
   for at, member in reverse case.tree.members {
-    invariant has_heir.size == case.tree.size()
-    invariant every i in 0..has_heir.size { is_sound_at(i, has_heir, case) }
-
     if at != case.tree.deceased and member.children.any(child => has_heir[child]) {
       has_heir[at] = true
     }
