@@ -39,26 +39,8 @@ export fn divide_json(table_json: [u8], family_json: [u8]) -> Text {
   })
 }
 
-// The shares are the whole plot, and each fraction is exactly its parts.
-spec fn Division.adds_up(self) -> Bool {
-  @whole.value() > 0
-    and @shares.sum(share => share.parts.value()) == @whole.value()
-    and every share in @shares { share.fraction.equals(share.parts.value(), @whole.value()) }
-}
-
-// Nobody who is marked as dead or excluded has any land.
-spec fn Share.has_land_only_as_heir(self) -> Bool {
-  (@parts.value() > 0) == (@standing is :inherits)
-}
-
-spec fn Share.is_explained(self, table: Table) -> Bool {
-  not @reasons.is_empty() and if @standing is :excluded { @reasons[0].names_exclusion(table) }
-}
-
-spec fn Share.is_for_one_of(self, people: [Person]) -> Bool {
-  any person in people {
-    person.id == @id and person.survived == (@standing is not :did_not_survive)
-  }
+fn answer(table: Table, family: Family) -> Answer {
+  Answer.division(divide(table, family) catch referral { return :referral(referral) })
 }
 
 pub fn divide(table: Table, family: Family) -> Division fails Referral {
@@ -76,24 +58,6 @@ pub fn divide(table: Table, family: Family) -> Division fails Referral {
 }
 
 fn by_id(people: [Person]) -> List<Person> { people.sorted_by(person => person.id) }
-
-// Two different people with one id are refused, which is only tested.
-pub proof fn order_of_entry_is_ignored(table: Table, one: Family, other: Family) {
-  require one.deceased == other.deceased, is_permutation(one.people, other.people)
-  require every a in one.people {
-    every b in one.people { a.id != b.id or a == b }
-  }
-
-  claim if answer(table, one) returns first {
-    if answer(table, other) returns second { first == second }
-  }
-
-  permutation_sorted(by_id(one.people), by_id(other.people), (a, b) => a.id < b.id)
-}
-
-fn answer(table: Table, family: Family) -> Answer {
-  Answer.division(divide(table, family) catch referral { return :referral(referral) })
-}
 
 fn divide_sorted(table: Table, deceased: Str, people: [Person]) -> Division {
   claim if succeeds { result.adds_up() }
@@ -136,6 +100,41 @@ table standing_of(survived: Bool, is_eligible: Bool, has_land: Bool) -> Standing
   true  | false | _     => :excluded
   true  | true  | false => :no_share
   true  | true  | true  => :inherits
+}
+
+// The shares are the whole plot, and each fraction is exactly its parts.
+spec fn Division.adds_up(self) -> Bool {
+  @whole.value() > 0
+    and @shares.sum(share => share.parts.value()) == @whole.value()
+    and every share in @shares { share.fraction.equals(share.parts.value(), @whole.value()) }
+}
+
+spec fn Share.has_land_only_as_heir(self) -> Bool {
+  (@parts.value() > 0) == (@standing is :inherits)
+}
+
+spec fn Share.is_explained(self, table: Table) -> Bool {
+  not @reasons.is_empty() and if @standing is :excluded { @reasons[0].names_exclusion(table) }
+}
+
+spec fn Share.is_for_one_of(self, people: [Person]) -> Bool {
+  any person in people {
+    person.id == @id and person.survived == (@standing is not :did_not_survive)
+  }
+}
+
+// Two different people with one id are refused, which is only tested.
+pub proof fn order_of_entry_is_ignored(table: Table, one: Family, other: Family) {
+  require one.deceased == other.deceased, is_permutation(one.people, other.people)
+  require every a in one.people {
+    every b in one.people { a.id != b.id or a == b }
+  }
+
+  claim if answer(table, one) returns first {
+    if answer(table, other) returns second { first == second }
+  }
+
+  permutation_sorted(by_id(one.people), by_id(other.people), (a, b) => a.id < b.id)
 }
 
 proof fn parts_are_the_plot(shares: [Share], held: [Nat]) {
