@@ -17,8 +17,9 @@ pub fn Groups.new(table: Table, tree: Tree) -> Groups fails Referral {
 }
 
 pub fn Groups.members(self, name: Str) -> [Size] {
-  members = @by_name.get(name) else panic("a checked table defines the groups that it uses")
-  members
+  require @by_name.has(name)  // `Table.check` refuses a rule whose group isn't defined.
+
+  @by_name[name]
 }
 
 // Returns the number of people that a condition limits.
