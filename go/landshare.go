@@ -101,7 +101,13 @@ func Divide(table []byte, family Family) (*Division, error) {
 	if err != nil {
 		return nil, fmt.Errorf("landshare: writing the family: %w", err)
 	}
-	reply, err := call(table, request)
+	return DivideJSON(table, request)
+}
+
+// DivideJSON is Divide for a family that's already JSON. Prefer it to decoding a Family, since
+// encoding/json skips a misspelled field and lets a repeated one win, and the library refuses both.
+func DivideJSON(table, family []byte) (*Division, error) {
+	reply, err := call(table, family)
 	if err != nil {
 		return nil, err
 	}

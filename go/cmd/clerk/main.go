@@ -6,8 +6,6 @@
 package main
 
 import (
-	"bytes"
-	"encoding/json"
 	"errors"
 	"fmt"
 	"io"
@@ -55,16 +53,9 @@ func divideFiles(tablePath, familyPath string) (*landshare.Division, error) {
 	if err != nil {
 		return nil, err
 	}
-	source, err := os.ReadFile(familyPath)
+	family, err := os.ReadFile(familyPath)
 	if err != nil {
 		return nil, err
 	}
-
-	var family landshare.Family
-	decoder := json.NewDecoder(bytes.NewReader(source))
-	decoder.DisallowUnknownFields()
-	if err := decoder.Decode(&family); err != nil {
-		return nil, fmt.Errorf("%s: %w", familyPath, err)
-	}
-	return landshare.Divide(table, family)
+	return landshare.DivideJSON(table, family)
 }

@@ -1,12 +1,15 @@
 package main
 
 import (
+	"os"
+	"path/filepath"
 	"strings"
 	"testing"
 )
 
+const samples = "../../../samples/"
+
 func TestSamples(t *testing.T) {
-	const samples = "../../../samples/"
 	for _, c := range []struct {
 		table, family string
 		code          int
@@ -17,13 +20,42 @@ func TestSamples(t *testing.T) {
 		{"hill.json", "family.json", 0, "Ivo: 2/9 (2 of 9 parts)\n"},
 		{"valley.json", "widow.json", 1, "Back to the clerk (no_heir): No heir is found for 1/2 of the plot."},
 		{"family.json", "family.json", 1, "Back to the clerk (invalid_table): "},
-		{"valley.json", "valley.json", 2, "unknown field"},
+		{"valley.json", "valley.json", 1, "Back to the clerk (invalid_family): The family can't be read: "},
 		{"valley.json", "missing.json", 2, "no such file"},
 	} {
 		var output strings.Builder
 		code := run([]string{samples + c.table, samples + c.family}, &output, &output)
 		if code != c.code || !strings.Contains(output.String(), c.want) {
 			t.Errorf("%s and %s: exited with %d, and printed\n%s", c.table, c.family, code, &output)
+		}
+	}
+}
+
+func TestNothingInAFamilyIsGuessedOrSkipped(t *testing.T) {
+	sample, err := os.ReadFile(samples + "family.json")
+	if err != nil {
+		t.Fatal(err)
+	}
+	const clara, end = `"Clara", "survived": true`, "]\n}"
+	for name, c := range map[string]struct{ before, after, want string }{
+		"survival left out":  {clara, `"Clara"`, `"people[2].survived": is needed`},
+		"survival is null":   {clara, `"Clara", "survived": null`, `"people[2].survived": is null`},
+		"survival twice":     {clara, clara + `, "survived": false`, `"people[2].survived": appears twice`},
+		"survival respelled": {clara, clara + `, "Survived": false`, `"people[2].Survived": line 6: Survived isn't allowed here. Did you mean survived?`},
+		"misspelled field":   {`"facts"`, `"fact"`, `"people[4].fact": line 8: fact isn't allowed here. Did you mean facts?`},
+		"not UTF-8":          {`"p9"`, "\"p\xff\"", "must be JSON in UTF-8"},
+		"half a character":   {`"p9"`, `"p\ud800"`, `"people[8].id": has half of a surrogate pair`},
+		"text after the end": {end, end + " Clara renounced", "must be JSON, but has a syntax error at line 14, column 3"},
+		"a second family":    {end, end + string(sample), "must be JSON, but has a syntax error at line 14, column 2"},
+	} {
+		path := filepath.Join(t.TempDir(), "family.json")
+		if err := os.WriteFile(path, []byte(strings.Replace(string(sample), c.before, c.after, 1)), 0o600); err != nil {
+			t.Fatal(err)
+		}
+		var output strings.Builder
+		code := run([]string{samples + "valley.json", path}, &output, &output)
+		if want := "Back to the clerk (invalid_family): The family can't be read: " + c.want + "\n"; code != 1 || output.String() != want {
+			t.Errorf("%s: exited with %d, and printed\n%s", name, code, &output)
 		}
 	}
 }
