@@ -21,6 +21,7 @@ SPEC.md leaves these open. Each has the answer that the library gives today.
 ## Other rules
 - A family goes back to the clerk if two people share an id, an id is blank, a link names nobody, someone is their own ancestor or spouse, or the deceased is missing or entered as a survivor.
 - So does one with a person whom no parent or marriage links to the deceased, or with a fact that the table doesn't list. Either is likely a slip that would move land.
+- So does one that doesn't say whether someone survived, or whose JSON has an unknown or repeated field, or text after its end.
 - A table is refused for an unknown field, group or fact, a repeated rule id, a share that's 0 or above 1, or a condition that sets no limit or can never be met.
 - A conflict is reported only if it arises in the family at hand. A tie between remainder rules doesn't matter if the fixed shares leave nothing.
 - Only the first problem that's found is reported.

@@ -19,10 +19,46 @@ type Family struct {
 type Person struct {
 	ID       string   `json:"id"`
 	Name     string   `json:"name"`
-	Survived bool     `json:"survived"`          // whether they outlived the deceased
-	Parents  []string `json:"parents,omitempty"` // IDs
-	Spouses  []string `json:"spouses,omitempty"` // IDs; one side of a marriage is enough
-	Facts    []string `json:"facts,omitempty"`   // from the table's list, such as "renounced"
+	Survived Survival `json:"survived,omitempty"` // has to be set, even for the deceased
+	Parents  []string `json:"parents,omitempty"`  // IDs
+	Spouses  []string `json:"spouses,omitempty"`  // IDs; one side of a marriage is enough
+	Facts    []string `json:"facts,omitempty"`    // from the table's list, such as "renounced"
+}
+
+// Survival says whether someone outlived the deceased. Its zero value is neither Yes nor No, so a
+// family goes back to the clerk if it's left unset.
+type Survival int
+
+const (
+	Yes Survival = iota + 1
+	No
+)
+
+// SurvivalOf converts an answer that the service knows.
+func SurvivalOf(survived bool) Survival {
+	if survived {
+		return Yes
+	}
+	return No
+}
+
+func (s Survival) MarshalJSON() ([]byte, error) {
+	if s != Yes && s != No {
+		return []byte("null"), nil // The library refuses this.
+	}
+	return json.Marshal(s == Yes)
+}
+
+func (s *Survival) UnmarshalJSON(data []byte) error {
+	var survived *bool
+	if err := json.Unmarshal(data, &survived); err != nil {
+		return err
+	}
+	*s = 0
+	if survived != nil {
+		*s = SurvivalOf(*survived)
+	}
+	return nil
 }
 
 // A Division has a share for everyone but the deceased, in order of ID.

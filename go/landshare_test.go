@@ -22,12 +22,12 @@ func valley(t *testing.T) []byte {
 }
 
 func child(id, parent string, survived bool, facts ...string) Person {
-	return Person{ID: id, Name: id, Survived: survived, Parents: []string{parent}, Facts: facts}
+	return Person{ID: id, Name: id, Survived: SurvivalOf(survived), Parents: []string{parent}, Facts: facts}
 }
 
 // widowAnd returns the family of "ed", who leaves a widow and these relatives.
 func widowAnd(relatives ...Person) Family {
-	couple := []Person{{ID: "ed", Name: "Ed"}, {ID: "flo", Name: "Flóra", Survived: true, Spouses: []string{"ed"}}}
+	couple := []Person{{ID: "ed", Name: "Ed", Survived: No}, {ID: "flo", Name: "Flóra", Survived: Yes, Spouses: []string{"ed"}}}
 	return Family{Deceased: "ed", People: append(couple, relatives...)}
 }
 
@@ -97,6 +97,36 @@ func TestReferralsReachGo(t *testing.T) {
 		if got.Kind != c.kind || strings.Join(got.Rules, " ") != c.rules || strings.Join(got.People, " ") != c.people {
 			t.Errorf("%s: got %#v", name, got)
 		}
+	}
+}
+
+func TestSurvivalIsNeverGuessed(t *testing.T) {
+	decoded := func(source string) (person Person) {
+		if err := json.Unmarshal([]byte(source), &person); err != nil {
+			t.Fatal(err)
+		}
+		return person
+	}
+	for name, al := range map[string]Person{
+		"unset":        {ID: "al", Parents: []string{"ed"}},
+		"out of range": {ID: "al", Parents: []string{"ed"}, Survived: 3},
+		"left out":     decoded(`{"id": "al", "parents": ["ed"]}`),
+		"null":         decoded(`{"id": "al", "parents": ["ed"], "survived": null}`),
+	} {
+		division, err := Divide(valley(t), widowAnd(al, child("kid", "al", true)))
+		var got *Referral
+		if !errors.As(err, &got) || got.Kind != InvalidFamily || !strings.Contains(got.Message, "people[2].survived") {
+			t.Errorf("%s: got %v, %v", name, division, err)
+		}
+	}
+}
+
+func TestServiceCanStoreAFamilyAsJSON(t *testing.T) {
+	family := widowAnd(Person{ID: "al", Parents: []string{"ed"}}) // with No, Yes and neither
+	stored, _ := json.Marshal(family)
+	var read Family
+	if err := json.Unmarshal(stored, &read); err != nil || !reflect.DeepEqual(read, family) {
+		t.Errorf("%s read back as %v, %v", stored, read, err)
 	}
 }
 

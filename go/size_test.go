@@ -52,7 +52,7 @@ func TestIntermarriedFamily(t *testing.T) {
 	for n := 1; n <= generations; n++ {
 		couple := []string{fmt.Sprint("a", n), fmt.Sprint("b", n)}
 		for _, id := range couple {
-			family.People = append(family.People, Person{ID: id, Survived: n == generations, Parents: parents})
+			family.People = append(family.People, Person{ID: id, Survived: SurvivalOf(n == generations), Parents: parents})
 		}
 		parents = couple
 	}
