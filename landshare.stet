@@ -44,43 +44,62 @@ fn answer(table: Table, family: Family) -> Answer {
 }
 
 pub fn divide(table: Table, family: Family) -> Division fails Referral {
-  claim if succeeds { result.adds_up() }
+  claim if succeeds { result.adds_up() and result.lists_once(family) }
   claim if succeeds {
-    every share in result.shares {
-      share.has_land_only_as_heir()
-        and share.is_explained(table)
-        and share.is_for_one_of(family.people)
-    }
+    every share in result.shares { share.has_land_only_as_heir() and share.is_explained(table) }
   }
 
+  case = case_of(table, family)
+  division = divide_case(table, case)
+  proof members_are_the_family(division, case.tree, family)
+  division
+}
+
+fn case_of(table: Table, family: Family) -> Case {
+  claim if succeeds { result.tree.is_of(family.deceased, family.people) }
+
   // Nothing past this line can see the order in which the people were entered.
-  divide_sorted(table, family.deceased, by_id(family.people))
+  people = by_id(family.people)
+  tree = Tree.new(family.deceased, people)
+  proof permutation_distinct(people, family.people, person => person.id)
+  proof permutation_has_same_items(people, family.people)
+  Case.new(table, tree)
 }
 
 fn by_id(people: [Person]) -> List<Person> { people.sorted_by(person => person.id) }
 
-fn divide_sorted(table: Table, deceased: Str, people: [Person]) -> Division {
+fn divide_case(table: Table, case: Case) -> Division {
   claim if succeeds { result.adds_up() }
+  claim if succeeds { result.lists_members(case.tree) }
   claim if succeeds {
-    every share in result.shares {
-      share.has_land_only_as_heir() and share.is_explained(table) and share.is_for_one_of(people)
-    }
+    every share in result.shares { share.has_land_only_as_heir() and share.is_explained(table) }
   }
 
-  case = Case.new(table, Tree.new(deceased, people))
   outcome = work_out(table, case)
   reasons = explain(table, case, outcome)
 
-  var shares = List.filled_by(case.tree.size(), at => share_of(at, case, outcome.plot, reasons[at]))
+  shares = List.filled_by(case.tree.size(), at => share_of(at, case, outcome.plot, reasons[at]))
   proof parts_are_the_plot(shares, outcome.plot.held)
   prove shares[case.tree.deceased].parts.value() == 0
-  prove every at, share in shares { share.is_for_one_of(people) } by {
-    prove people.has(case.tree.members[at].person)
-  }
+  prove every at, member in case.tree.members { shares[at].is_for(member.person) }
 
-  _ = shares.remove(case.tree.deceased)
+  Division { whole: outcome.plot.whole, shares: of_relatives(shares, case.tree.deceased) }
+}
+
+// Leaves out the deceased, and puts the others in order of id.
+fn of_relatives(take shares: List<Share>, deceased: Size) -> List<Share> {
+  proved require deceased < shares.size and shares.all_distinct(share => share.id)
+  spec all = old shares
+  claim parts_in(result) == parts_in(all) - all[deceased].parts.value()
+  claim is_in_order(result)
+  claim every share in result { all.has(share) and share.id != all[deceased].id }
+  claim every at, share in all { at == deceased or result.has(share) }
+
+  _ = shares.remove(deceased)
+  prove shares.all_distinct(share => share.id)
   shares.sort_by(share => share.id[..])
-  Division { whole: outcome.plot.whole, shares }
+  prove shares.all_distinct(share => share.id)
+  shares
 }
 
 fn share_of(at: Size, case: Case, plot: Plot, reasons: [Reason]) -> Share {
@@ -105,8 +124,37 @@ table standing_of(survived: Bool, is_eligible: Bool, has_land: Bool) -> Standing
 // The shares are the whole plot, and each fraction is exactly its parts.
 spec fn Division.adds_up(self) -> Bool {
   @whole.value() > 0
-    and @shares.sum(share => share.parts.value()) == @whole.value()
+    and parts_in(@shares) == @whole.value()
     and every share in @shares { share.fraction.equals(share.parts.value(), @whole.value()) }
+}
+
+spec fn parts_in(shares: [Share]) -> Int { shares.sum(share => share.parts.value()) }
+
+// Everyone but the deceased is listed. The ids rise strictly, so nobody is listed twice.
+spec fn Division.lists_once(self, family: Family) -> Bool {
+  family.people.all_distinct(person => person.id)
+    and is_in_order(@shares)
+    and (every share in @shares {
+      share.id != family.deceased and any person in family.people { share.is_for(person) }
+    })
+    and every person in family.people {
+      person.id == family.deceased or any share in @shares { share.is_for(person) }
+    }
+}
+
+// The same, of a family's tree.
+spec fn Division.lists_members(self, tree: Tree) -> Bool {
+  is_in_order(@shares)
+    and (every share in @shares {
+      any at, member in tree.members { at != tree.deceased and share.is_for(member.person) }
+    })
+    and every at, member in tree.members {
+      at == tree.deceased or any share in @shares { share.is_for(member.person) }
+    }
+}
+
+spec fn is_in_order(shares: [Share]) -> Bool {
+  every i in 1..shares.size { shares[i - 1].id < shares[i].id }
 }
 
 spec fn Share.has_land_only_as_heir(self) -> Bool {
@@ -117,13 +165,13 @@ spec fn Share.is_explained(self, table: Table) -> Bool {
   not @reasons.is_empty() and if @standing is :excluded { @reasons[0].names_exclusion(table) }
 }
 
-spec fn Share.is_for_one_of(self, people: [Person]) -> Bool {
-  any person in people {
-    person.id == @id and person.survived == (@standing is not :did_not_survive)
-  }
+spec fn Share.is_for(self, person: Person) -> Bool {
+  @id == person.id
+    and @name == person.name
+    and person.survived == (@standing is not :did_not_survive)
 }
 
-// Two different people with one id are refused, which is only tested.
+// Two different people with one id never get a division, as `lists_once` says.
 pub proof fn order_of_entry_is_ignored(table: Table, one: Family, other: Family) {
   require one.deceased == other.deceased, is_permutation(one.people, other.people)
   require every a in one.people {
@@ -139,9 +187,14 @@ pub proof fn order_of_entry_is_ignored(table: Table, one: Family, other: Family)
 
 proof fn parts_are_the_plot(shares: [Share], held: [Nat]) {
   require shares.size == held.size, every at, share in shares { share.parts == held[at] }
-  claim shares.sum(share => share.parts.value()) == total(held)
+  claim parts_in(shares) == total(held)
 
   if held.size > 0 {
     parts_are_the_plot(shares[..held.size - 1], held[..held.size - 1])
   }
+}
+
+proof fn members_are_the_family(division: Division, tree: Tree, family: Family) {
+  require division.lists_members(tree), tree.is_of(family.deceased, family.people)
+  claim division.lists_once(family)
 }

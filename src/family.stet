@@ -40,11 +40,12 @@ pub data Member {
 }
 
 // Everyone comes after their parents, so one pass over `members` goes down all the branches.
-pub data Tree { members: List<Member>, deceased: Size }
+pub type Tree { pub readonly members: List<Member>, pub readonly deceased: Size }
   where deceased < members.size and not members[deceased].person.survived,
     every at, member in members {
       every child in member.children { at < child < members.size }
     }
+  claim @members.all_distinct(member => member.person.id)
 
 pub fn Tree.size(self) -> Size { @members.size }
 
@@ -60,11 +61,19 @@ pub fn Tree.marking(self, places: [Size]) -> List<Bool> {
   is_marked
 }
 
+// The tree has just these people, each once and with an id of their own.
+pub spec fn Tree.is_of(self, deceased_id: Str, people: [Person]) -> Bool {
+  @members.size == people.size
+    and @members[@deceased].person.id == deceased_id
+    and people.all_distinct(person => person.id)
+    and (every member in @members { people.has(member.person) })
+    and every person in people {
+      any member in @members { member.person == person }
+    }
+}
+
 pub fn Tree.new(deceased_id: Str, people: [Person]) -> Tree fails Referral {
-  claim if succeeds { result.members.size == people.size }
-  claim if succeeds {
-    every member in result.members { people.has(member.person) }
-  }
+  claim if succeeds { result.is_of(deceased_id, people) }
 
   without_id = people.filter(person => person.id.is_blank()).map(person => "\"{person.name}\"")
   if not without_id.is_empty() {
@@ -88,9 +97,20 @@ fn invalid(take people: List<Text>, take message: Text) -> Referral {
   Referral { kind: :invalid_family, message, people }
 }
 
+spec fn is_index_of(places: Map<Text, Size>, people: [Person]) -> Bool {
+  (every id, at in places { at < people.size and people[at].id == id })
+    and every at, person in people { places.get(person.id) == at }
+}
+
 fn places_by_id(people: [Person]) -> Map<Text, Size> {
+  claim if succeeds { people.all_distinct(person => person.id) }
+  claim if succeeds { is_index_of(result, people) }
+
   var places = Map<Text, Size>()
   for at, person in people {
+    invariant every i in 0..at { places.get(people[i].id) == i }
+    invariant every id, i in places { i < at and people[i].id == id }
+
     if places.has(person.id) {
       fail invalid([person.id], "Two people have the id \"{person.id}\".")
     }
@@ -123,8 +143,13 @@ fn without_repeats(take places: List<Size>) -> List<Size> {
 }
 
 fn parents_first(people: [Person]) -> List<Person> {
+  claim if succeeds { people.all_distinct(person => person.id) }
   claim if succeeds {
     result.size == people.size and every person in result { people.has(person) }
+  }
+
+  claim if succeeds {
+    every person in people { result.has(person) }
   }
 
   places = places_by_id(people)
