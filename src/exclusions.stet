@@ -32,9 +32,8 @@ pub fn settle(rules: [Exclusion], tree: Tree, groups: Groups) -> Verdicts fails 
 
   // A rule bars those it covers exactly if its conditions are met once all the exclusions are made.
   claim if succeeds {
-    every at, own in possible_bars(rules, tree, groups) {
-      result.bars[at]
-        == own.filter(bar => is_met(rules[bar.rule], result.is_eligible, tree, groups))
+    every at, own in result.bars {
+      are_bars_of(at, own, rules, result.is_eligible, tree, groups)
     }
   }
 
@@ -51,14 +50,8 @@ pub fn settle(rules: [Exclusion], tree: Tree, groups: Groups) -> Verdicts fails 
     if fewest == most and next == outlook {
       bars = threats.map(own => own.filter(bar => outlook.must_apply[bar.rule]))
 
-      prove every at, own in threats {
-        bars[at] == own.filter(bar => is_met(rules[bar.rule], most, tree, groups))
-      } by {
-        filter_same(
-          own,
-          bar => outlook.must_apply[bar.rule],
-          bar => is_met(rules[bar.rule], most, tree, groups),
-        )
+      prove every at, own in bars { are_bars_of(at, own, rules, most, tree, groups) } by {
+        filter_is(threats[at], bar => outlook.must_apply[bar.rule])
       }
 
       return Verdicts { is_eligible: most, bars }
@@ -70,30 +63,95 @@ pub fn settle(rules: [Exclusion], tree: Tree, groups: Groups) -> Verdicts fails 
 }
 
 spec fn is_met(rule: Exclusion, is_eligible: [Bool], tree: Tree, groups: Groups) -> Bool {
-  every condition in rule.when { condition.allows(groups.count(condition, tree, is_eligible)) }
+  groups.meet(rule.when, tree, is_eligible)
+}
+
+// Whether a rule would exclude someone, if its conditions were met.
+pub spec fn covers(rule: Exclusion, at: Int, tree: Tree, groups: Groups) -> Bool {
+  tree.survived(at) and any named in groups.of(rule.group) {
+    named == at or (rule.descendants_too and tree.descends(at, named))
+  }
+}
+
+pub spec fn are_bars_of(
+  at: Int,
+  bars: [Bar],
+  rules: [Exclusion],
+  is_eligible: [Bool],
+  tree: Tree,
+  groups: Groups,
+) -> Bool {
+  (every bar in bars { bar.rule < rules.size }) and every index, rule in rules {
+    has_bar(bars, index)
+      == (covers(rule, at, tree, groups) and is_met(rule, is_eligible, tree, groups))
+  }
+}
+
+spec fn has_bar(bars: [Bar], rule: Int) -> Bool {
+  any bar in bars { bar.rule == rule }
+}
+
+// Whether the bars are of just those rules, among the first `done`, that cover the person.
+spec fn are_threats_to(
+  at: Int,
+  bars: [Bar],
+  done: Int,
+  rules: [Exclusion],
+  tree: Tree,
+  groups: Groups,
+) -> Bool {
+  (every bar in bars {
+    bar.rule < done and covers(rules[bar.rule], at, tree, groups)
+  })
+    and every index in 0..done {
+      if covers(rules[index], at, tree, groups) { has_bar(bars, index) }
+    }
 }
 
 // Returns the bars that each person would have if every rule's conditions were met.
 fn possible_bars(rules: [Exclusion], tree: Tree, groups: Groups) -> List<List<Bar>> {
   claim result.size == tree.size()
-  claim every own in result {
-    every bar in own { bar.rule < rules.size }
-  }
+  claim every at, own in result { are_threats_to(at, own, rules.size, rules, tree, groups) }
 
   var threats = List.filled(tree.size(), List<Bar>())
   for index, rule in rules {
-    is_named = tree.marking(groups.members(rule.group))
-    for at, forebear in forebears(is_named, tree) {
-      if not tree.members[at].person.survived { continue }
-      if is_named[at] {
-        threats[at].push(Bar { rule: index })
-      } else if rule.descendants_too and forebear is not none {
-        threats[at].push(Bar { rule: index, forebear })
+    invariant threats.size == tree.size()
+    invariant every at, own in threats { are_threats_to(at, own, index, rules, tree, groups) }
+
+    for at, bar in bars_under(rule, index, tree, groups) {
+      invariant threats.size == tree.size()
+      invariant every i in 0..at {
+        are_threats_to(i, threats[i], index + 1, rules, tree, groups)
       }
+
+      invariant every i in at..threats.size {
+        are_threats_to(i, threats[i], index, rules, tree, groups)
+      }
+
+      if bar is some(found) { threats[at].push(found) }
     }
   }
 
   threats
+}
+
+// Returns a bar for each person whom the rule covers.
+fn bars_under(rule: Exclusion, index: Size, tree: Tree, groups: Groups) -> List<Bar?> {
+  claim result.size == tree.size()
+  claim every at, own in result { (own is not none) == covers(rule, at, tree, groups) }
+  claim every own in result {
+    if own is some(bar) { bar.rule == index }
+  }
+
+  is_named = tree.marking(groups.members(rule.group))
+  named_above = forebears(is_named, tree)
+  prove every named in groups.of(rule.group) { named < is_named.size and is_named[named] }
+  List<Bar?>.filled_by(tree.size(), at => {
+    if not tree.members[at].person.survived { return none }
+    if is_named[at] { return Bar { rule: index } }
+    if not rule.descendants_too or named_above[at] is none { return none }
+    Bar { rule: index, forebear: named_above[at] }
+  })
 }
 
 fn eligible_under(applies: [Bool], threats: [List<Bar>], tree: Tree) -> List<Bool> {

@@ -55,10 +55,28 @@ pub fn Tree.labels(self, places: [Size]) -> Text { listed(places.map(at => @memb
 
 // Returns a flag for each member, which is set for those at these places.
 pub fn Tree.marking(self, places: [Size]) -> List<Bool> {
+  claim result.size == @members.size
+    and every at, is_marked in result { is_marked == places.has(at) }
+  claim every at in places { at < @members.size }
+
   var is_marked = List.filled(@size(), false)
   for at in places { is_marked[at] = true }
 
   is_marked
+}
+
+pub spec fn Tree.survived(self, at: Int) -> Bool {
+  0 <= at < @members.size and @members[at].person.survived
+}
+
+// A line of descent stops at the deceased, so a parent's descendants don't include the deceased's
+// own.
+pub spec fn Tree.descends(self, at: Int, forebear: Int) -> Bool {
+  decreases at
+
+  0 <= at < @members.size and at != @deceased and any parent in 0..at {
+    @members[parent].children.has(at) and (parent == forebear or @descends(parent, forebear))
+  }
 }
 
 // The tree has just these people, each once and with an id of their own.

@@ -16,17 +16,33 @@ pub fn Groups.new(table: Table, tree: Tree) -> Groups fails Referral {
   Groups { by_name }
 }
 
+// `members`, for claims, which need an answer for any name.
+pub spec fn Groups.of(self, name: Str) -> [Size] { @by_name.get(name) else [] }
+
 pub fn Groups.members(self, name: Str) -> [Size] {
   require @by_name.has(name)  // `Table.check` refuses a rule whose group isn't defined.
+  claim result == @of(name)
 
   @by_name[name]
 }
 
 // Returns the number of people that a condition limits.
 pub fn Groups.count(self, condition: Condition, tree: Tree, is_eligible: [Bool]) -> Int {
+  claim result == @counted(condition, tree, is_eligible)
+
   @members(condition.group).count(at => {
     if condition.counts_excluded { tree.members[at].person.survived } else { is_eligible[at] }
   })
+}
+
+pub spec fn Groups.counted(self, condition: Condition, tree: Tree, is_eligible: [Bool]) -> Int {
+  if condition.counts_excluded { return @of(condition.group).count(at => tree.survived(at)) }
+  @of(condition.group).count(at => is_eligible.get(at) == true)
+}
+
+// Whether a rule's conditions are all met, if these are the people who are eligible.
+pub spec fn Groups.meet(self, when: [Condition], tree: Tree, is_eligible: [Bool]) -> Bool {
+  every condition in when { condition.includes(@counted(condition, tree, is_eligible)) }
 }
 
 // A misspelled "renounced" would otherwise give someone land.
@@ -82,18 +98,48 @@ fn siblings(is_start: [Bool], tree: Tree) -> List<Bool> {
   })
 }
 
-// Returns, for each person, an ancestor of theirs who is marked, if there's one. A line of descent
-// stops at the deceased, so that a parent's descendants don't include the deceased's own.
+// Returns, for each person, an ancestor of theirs who is marked, if there's one.
 pub fn forebears(is_marked: [Bool], tree: Tree) -> List<Size?> {
+  claim result.size == tree.size()
+  claim every at, own in result { is_forebear(own, at, is_marked, tree) }
+
   var found = List<Size?>.filled(tree.size(), none)
   for at, member in tree.members {
+    invariant found.size == tree.size()
+    invariant every i, own in found {
+      if own is not none { is_forebear(own, i, is_marked, tree) }
+    }
+
+    invariant every parent in 0..at { is_handed_on(parent, found, is_marked, tree) }
+
     forebear = (found[at] else if is_marked[at] { at } else { none }) else continue
     for child in member.children {
       if child != tree.deceased and found[child] is none { found[child] = forebear }
     }
   }
 
+  prove every at, own in found { is_forebear(own, at, is_marked, tree) } by {
+    no_forebear_is_missed(at, found, is_marked, tree)
+  }
+
   found
+}
+
+// Whether `found` is a marked ancestor of the person at `at`, or else they have none.
+pub spec fn is_forebear(found: Size?, at: Int, is_marked: [Bool], tree: Tree) -> Bool {
+  if found is some(forebear) {
+    return is_marked.get(forebear) == true and tree.descends(at, forebear)
+  }
+
+  every other, is_other_marked in is_marked { not (is_other_marked and tree.descends(at, other)) }
+}
+
+spec fn is_handed_on(parent: Int, found: [Size?], is_marked: [Bool], tree: Tree) -> Bool {
+  if found[parent] is not none or is_marked.get(parent) == true {
+    every child in tree.members[parent].children {
+      child == tree.deceased or found[child] is not none
+    }
+  }
 }
 
 // As with descendants, a line stops at the deceased.
@@ -105,4 +151,15 @@ fn ancestors(is_start: [Bool], tree: Tree) -> List<Bool> {
   }
 
   found
+}
+
+proof fn no_forebear_is_missed(last: Int, found: [Size?], is_marked: [Bool], tree: Tree) {
+  require last < found.size, found.size == tree.members.size
+  require every parent in 0..found.size { is_handed_on(parent, found, is_marked, tree) }
+  decreases last + 1
+  claim every at in 0..=last {
+    found[at] is not none or is_forebear(none, at, is_marked, tree)
+  }
+
+  if last >= 0 { no_forebear_is_missed(last - 1, found, is_marked, tree) }
 }

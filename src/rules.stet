@@ -123,7 +123,13 @@ fn Table.check_group(self, rule_id: Str, group: Str) {
   )
 }
 
+pub spec fn Condition.includes(self, count: Int) -> Bool {
+  @at_least <= count <= (@at_most else count)
+}
+
 pub fn Condition.allows(self, count: Int) -> Bool {
+  claim result == @includes(count)
+
   count >= @at_least and not (@at_most is some(most) and count > most)
 }
 
