@@ -4,7 +4,7 @@ import big { Nat }
 import json { Json }
 
 import ./src/case { Case }
-import ./src/explain { Reason, explain }
+import ./src/explain { Reason, explain, name_exclusions }
 import ./src/family { Family, Person, Tree }
 import ./src/fraction { Fraction }
 import ./src/outcome { work_out }
@@ -46,8 +46,10 @@ fn answer(table: Table, family: Family) -> Answer {
 pub fn divide(table: Table, family: Family) -> Division fails Referral {
   claim if succeeds { result.adds_up() and result.lists_once(family) }
   claim if succeeds {
-    every share in result.shares { share.has_land_only_as_heir() and share.is_explained(table) }
+    every share in result.shares { share.has_land_only_as_heir() and share.is_explained() }
   }
+
+  claim if succeeds { result.follows_exclusions(table, case_of(table, family)) }
 
   case = case_of(table, family)
   division = divide_case(table, case)
@@ -56,7 +58,9 @@ pub fn divide(table: Table, family: Family) -> Division fails Referral {
 }
 
 fn case_of(table: Table, family: Family) -> Case {
-  claim if succeeds { result.tree.is_of(family.deceased, family.people) }
+  claim if succeeds {
+    result.tree.is_of(family.deceased, family.people) and result.is_under(table)
+  }
 
   // Nothing past this line can see the order in which the people were entered.
   people = by_id(family.people)
@@ -69,11 +73,14 @@ fn case_of(table: Table, family: Family) -> Case {
 fn by_id(people: [Person]) -> List<Person> { people.sorted_by(person => person.id) }
 
 fn divide_case(table: Table, case: Case) -> Division {
+  proved require case.is_under(table)
   claim if succeeds { result.adds_up() }
   claim if succeeds { result.lists_members(case.tree) }
   claim if succeeds {
-    every share in result.shares { share.has_land_only_as_heir() and share.is_explained(table) }
+    every share in result.shares { share.has_land_only_as_heir() and share.is_explained() }
   }
+
+  claim if succeeds { result.follows_exclusions(table, case) }
 
   outcome = work_out(table, case)
   reasons = explain(table, case, outcome)
@@ -82,6 +89,7 @@ fn divide_case(table: Table, case: Case) -> Division {
   proof parts_are_the_plot(shares, outcome.plot.held)
   prove shares[case.tree.deceased].parts.value() == 0
   prove every at, member in case.tree.members { shares[at].is_for(member.person) }
+  prove every at, share in shares { share.has_standing_of(at, table, case) }
 
   Division { whole: outcome.plot.whole, shares: of_relatives(shares, case.tree.deceased) }
 }
@@ -161,14 +169,30 @@ spec fn Share.has_land_only_as_heir(self) -> Bool {
   (@parts.value() > 0) == (@standing is :inherits)
 }
 
-spec fn Share.is_explained(self, table: Table) -> Bool {
-  not @reasons.is_empty() and if @standing is :excluded { @reasons[0].names_exclusion(table) }
+spec fn Share.is_explained(self) -> Bool {
+  not @reasons.is_empty() and if @standing is :excluded { @reasons[0].kind is :excluded }
 }
 
 spec fn Share.is_for(self, person: Person) -> Bool {
   @id == person.id
     and @name == person.name
     and person.survived == (@standing is not :did_not_survive)
+}
+
+spec fn Division.follows_exclusions(self, table: Table, case: Case) -> Bool {
+  every share in @shares {
+    every at, member in case.tree.members {
+      if share.id == member.person.id { share.has_standing_of(at, table, case) }
+    }
+  }
+}
+
+// Someone is marked as excluded exactly if a rule excludes them, and is told which. Those whom
+// conditions count as eligible are the ones who are reported to be.
+spec fn Share.has_standing_of(self, at: Int, table: Table, case: Case) -> Bool {
+  (@standing is :excluded) == (any rule in table.exclusions { case.excludes(rule, at) })
+    and (@standing is :inherits | :no_share) == case.may_inherit(at)
+    and name_exclusions(@reasons, at, table, case)
 }
 
 // Two different people with one id never get a division, as `lists_once` says.

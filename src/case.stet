@@ -1,10 +1,10 @@
 // A family under a table, once the exclusions are settled.
 
-import ./exclusions { Bar, settle }
+import ./exclusions { Bar, are_bars_of, covers, settle }
 import ./family { Tree }
 import ./groups { Groups }
 import ./referral { Referral }
-import ./rules { Condition, Table }
+import ./rules { Condition, Exclusion, Table }
 
 // `is_eligible` and `bars` have an item for each person in the tree.
 pub type Case {
@@ -19,12 +19,27 @@ pub type Case {
   }
 
 pub fn Case.new(table: Table, take tree: Tree) -> Case fails Referral {
-  claim if succeeds { result.tree == tree }
+  claim if succeeds { result.tree == tree and result.is_under(table) }
 
   table.check()
   groups = Groups.new(table, tree)
   verdicts = settle(table.exclusions, tree, groups)
   Case { tree, groups, is_eligible: verdicts.is_eligible, bars: verdicts.bars }
+}
+
+pub spec fn Case.may_inherit(self, at: Int) -> Bool { @is_eligible.get(at) == true }
+
+pub spec fn Case.meets(self, when: [Condition]) -> Bool { @groups.meet(when, @tree, @is_eligible) }
+
+pub spec fn Case.excludes(self, rule: Exclusion, at: Int) -> Bool {
+  covers(rule, at, @tree, @groups) and @meets(rule.when)
+}
+
+// Whether each person's bars are just those of this table's rules that exclude them.
+pub spec fn Case.is_under(self, table: Table) -> Bool {
+  every at, own in @bars {
+    are_bars_of(at, own, table.exclusions, @is_eligible, @tree, @groups)
+  }
 }
 
 // Returns the members of a group who survived and aren't excluded.
@@ -39,6 +54,8 @@ pub fn Case.count(self, condition: Condition) -> Int {
 }
 
 pub fn Case.first_unmet(self, when: [Condition]) -> Condition? {
+  claim (result is none) == @meets(when)
+
   when.first_where(condition => not condition.allows(@count(condition)))
 }
 

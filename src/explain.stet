@@ -7,7 +7,7 @@ import ./fraction { Fraction }
 import ./groups { forebears }
 import ./outcome { Outcome }
 import ./remainder { Descent }
-import ./rules { Condition, Remainder, Table }
+import ./rules { Condition, Exclusion, Remainder, Table }
 
 pub type Kind =
   | did_not_survive
@@ -26,29 +26,55 @@ pub type Kind =
 // `rule` is a rule's id. What a person's reasons `give` adds up to their share.
 pub data Reason { kind: Kind, text: Text, rule: Text? = none, gives: Fraction? = none }
 
-pub spec fn Reason.names_exclusion(self, table: Table) -> Bool {
-  @kind is :excluded and any rule in table.exclusions { @rule == rule.id }
+// The reasons name every rule that excludes the person, and say of no other rule that it does.
+pub spec fn name_exclusions(reasons: [Reason], at: Int, table: Table, case: Case) -> Bool {
+  (every rule in table.exclusions {
+    if case.excludes(rule, at) {
+      any reason in reasons { reason.blames(rule) }
+    }
+  })
+    and every reason in reasons {
+      if reason.kind is :excluded {
+        any rule in table.exclusions { reason.blames(rule) and case.excludes(rule, at) }
+      }
+    }
+}
+
+spec fn Reason.blames(self, rule: Exclusion) -> Bool { @kind is :excluded and @rule == rule.id }
+
+spec fn exclude_nobody(reasons: [List<Reason>]) -> Bool {
+  every own in reasons {
+    every reason in own { reason.kind is not :excluded }
+  }
 }
 
 // Returns each person's reasons.
 pub fn explain(table: Table, case: Case, outcome: Outcome) -> List<List<Reason>> {
+  proved require case.is_under(table)
   claim result.size == case.tree.size()
   claim every at, own in result {
     not own.is_empty()
-      and if case.tree.members[at].person.survived and not case.is_eligible[at] {
-        own[0].names_exclusion(table)
-      }
+      and if case.tree.survived(at) and not case.is_eligible[at] { own[0].kind is :excluded }
   }
 
+  claim every at, own in result { name_exclusions(own, at, table, case) }
+
   about_land = land_reasons(table, case, outcome)
-  List.filled_by(case.tree.size(), at => {
-    own = why_ineligible(at, table, case) + about_land[at]
-    if own.is_empty() { [why_no_rule(at, case)] } else { own }
-  })
+  List.filled_by(case.tree.size(), at => all_reasons(at, about_land[at], table, case))
+}
+
+fn all_reasons(at: Size, about_land: [Reason], table: Table, case: Case) -> List<Reason> {
+  proved require case.is_under(table), every reason in about_land { reason.kind is not :excluded }
+  claim name_exclusions(result, at, table, case)
+
+  own = why_ineligible(at, table, case) + about_land
+  if own.is_empty() { [why_no_rule(at, case)] } else { own }
 }
 
 // Returns what the rules that give land did for each person, or why they did nothing.
 fn land_reasons(table: Table, case: Case, outcome: Outcome) -> List<List<Reason>> {
+  claim exclude_nobody(result)
+
   var reasons = List.filled(case.tree.size(), List<Reason>())
 
   for at, award in outcome.awards {
@@ -65,6 +91,9 @@ fn land_reasons(table: Table, case: Case, outcome: Outcome) -> List<List<Reason>
 fn name(at: Size, case: Case) -> Str { case.tree.members[at].label }
 
 fn why_ineligible(at: Size, table: Table, case: Case) -> List<Reason> {
+  proved require case.is_under(table)
+  claim name_exclusions(result, at, table, case)
+
   if case.tree.members[at].person.survived {
     return case.bars[at].map(bar => why_excluded(at, bar, table, case))
   }
@@ -74,7 +103,7 @@ fn why_ineligible(at: Size, table: Table, case: Case) -> List<Reason> {
 }
 
 fn why_excluded(at: Size, bar: Bar, table: Table, case: Case) -> Reason {
-  claim result.names_exclusion(table)
+  claim result.blames(table.exclusions[bar.rule])
 
   rule = table.exclusions[bar.rule]
   line = if bar.forebear is some(forebear) {
@@ -119,6 +148,8 @@ fn why_fixed_share(
 
 // Tells each heir what reached them, and says where the land of those who can't inherit went.
 fn add_transfers(edit reasons: List<List<Reason>>, descent: Descent, table: Table, case: Case) {
+  claim if exclude_nobody(old reasons) { exclude_nobody(reasons) }
+
   rule = table.remainders[descent.rule]
   for transfer in descent.transfers {
     giver = name(transfer.giver, case)
@@ -145,6 +176,8 @@ fn add_transfers(edit reasons: List<List<Reason>>, descent: Descent, table: Tabl
 
 // Tells those who are eligible, but have no land, why each rule that could reach them gave nothing.
 fn add_why_nothing(edit reasons: List<List<Reason>>, table: Table, case: Case, outcome: Outcome) {
+  claim if exclude_nobody(old reasons) { exclude_nobody(reasons) }
+
   is_left_out = List.filled_by(reasons.size, at => case.is_eligible[at] and reasons[at].is_empty())
 
   for rule in table.fixed_shares {
@@ -181,6 +214,10 @@ fn unmet(when: [Condition], case: Case) -> Obstacle? {
 
 // Returns, for each person in the branches of a remainder rule, what stands in their way.
 fn obstacles(index: Size, table: Table, case: Case, descent: Descent?) -> List<Obstacle?> {
+  claim every own in result {
+    if own is some(found) { found.kind is not :excluded }
+  }
+
   rule = table.remainders[index]
   if unmet(rule.when, case) is some(obstacle) { return for_all_branches(obstacle, rule, case) }
 
