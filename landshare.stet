@@ -6,8 +6,9 @@ import json { Json }
 import ./src/case { Case }
 import ./src/explain { Reason, explain, name_exclusions }
 import ./src/family { Family, Person, Tree }
+import ./src/fixed { overlap }
 import ./src/fraction { Fraction }
-import ./src/outcome { work_out }
+import ./src/outcome { follows_table, work_out }
 import ./src/plot { Plot, total }
 import ./src/referral { Referral }
 import ./src/rules { Table }
@@ -50,6 +51,10 @@ pub fn divide(table: Table, family: Family) -> Division fails Referral {
   }
 
   claim if succeeds { result.follows_exclusions(table, case_of(table, family)) }
+  claim if succeeds { result.has_due_amounts(table, case_of(table, family)) }
+  claim if case_of(table, family) returns case {
+    if overlap(table.fixed_shares, case) { fails Referral { kind: :rules_conflict, .. } }
+  }
 
   case = case_of(table, family)
   division = divide_case(table, case)
@@ -81,6 +86,8 @@ fn divide_case(table: Table, case: Case) -> Division {
   }
 
   claim if succeeds { result.follows_exclusions(table, case) }
+  claim if succeeds { result.has_due_amounts(table, case) }
+  claim if overlap(table.fixed_shares, case) { fails Referral { kind: :rules_conflict, .. } }
 
   outcome = work_out(table, case)
   reasons = explain(table, case, outcome)
@@ -91,7 +98,14 @@ fn divide_case(table: Table, case: Case) -> Division {
   prove every at, member in case.tree.members { shares[at].is_for(member.person) }
   prove every at, share in shares { share.has_standing_of(at, table, case) }
 
-  Division { whole: outcome.plot.whole, shares: of_relatives(shares, case.tree.deceased) }
+  spec plot = outcome.plot
+  division = Division {
+    whole: outcome.plot.whole,
+    shares: of_relatives(shares, case.tree.deceased),
+  }
+
+  prove division.reports(plot, case.tree)
+  division
 }
 
 // Leaves out the deceased, and puts the others in order of id.
@@ -193,6 +207,20 @@ spec fn Share.has_standing_of(self, at: Int, table: Table, case: Case) -> Bool {
   (@standing is :excluded) == (any rule in table.exclusions { case.excludes(rule, at) })
     and (@standing is :inherits | :no_share) == case.may_inherit(at)
     and name_exclusions(@reasons, at, table, case)
+}
+
+spec fn Division.has_due_amounts(self, table: Table, case: Case) -> Bool {
+  any plot: Plot {
+    @reports(plot, case.tree) and follows_table(plot, table, case)
+  }
+}
+
+spec fn Division.reports(self, plot: Plot, tree: Tree) -> Bool {
+  @whole == plot.whole and every share in @shares {
+    every at, member in tree.members {
+      if share.id == member.person.id { plot.held.get(at) == share.parts }
+    }
+  }
 }
 
 // Two different people with one id never get a division, as `lists_once` says.

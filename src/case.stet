@@ -45,6 +45,12 @@ pub spec fn Case.is_under(self, table: Table) -> Bool {
 // Returns the members of a group who survived and aren't excluded.
 pub fn Case.eligible_in(self, group: Str) -> List<Size> {
   claim every at in result { at < @is_eligible.size and @is_eligible[at] }
+  claim every at in 0..@is_eligible.size {
+    result.has(at) == (@groups.of(group).has(at) and @may_inherit(at))
+  }
+
+  claim result.size == @groups.of(group).count(at => @may_inherit(at))
+  claim result.all_distinct(at => at)
 
   @groups.members(group).filter(at => @is_eligible[at])
 }

@@ -58,6 +58,7 @@ pub fn Fraction.of_the_plot(self) -> Text {
 // Returns one of `count` equal parts of this fraction.
 pub fn Fraction.divided_by(self, count: Size) -> Fraction {
   require count > 0
+  claim result.equals(@numerator.value(), @denominator.value() * count)
 
   Fraction.new(@numerator, @denominator.mul(Nat.from_u64(u64(count))))
 }

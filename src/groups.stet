@@ -6,6 +6,7 @@ import ./rules { Condition, Group, Step, Table }
 
 // Each group's members, dead or alive, as places in the tree. The deceased is in no group.
 pub type Groups { by_name: Map<Text, List<Size>> }
+  claim every _, members in @by_name { members.all_distinct(at => at) }
 
 pub fn Groups.new(table: Table, tree: Tree) -> Groups fails Referral {
   check_facts(table, tree)
@@ -58,6 +59,8 @@ fn check_facts(table: Table, tree: Tree) {
 }
 
 fn members_of(group: Group, tree: Tree) -> List<Size> {
+  claim result.all_distinct(at => at)
+
   var is_reached = List.filled_by(tree.size(), at => at == tree.deceased)
   for step in group.path {
     is_reached = after_step(step, is_reached, tree)

@@ -1,9 +1,9 @@
 // Applies a table's rules in turn, and keeps what each stage decided.
 
 import ./case { Case }
-import ./fixed { Award, award }
-import ./fraction { Fraction, over_common_denominator }
-import ./plot { Plot, sum_of }
+import ./fixed { Award, amounts, amounts_are_due, are_due, award, overlap }
+import ./fraction { Common, Fraction }
+import ./plot { Plot, same_share, sum_of, total }
 import ./referral { Referral }
 import ./remainder { Descent, distribute, is_settled }
 import ./rules { Table }
@@ -21,14 +21,46 @@ pub data Outcome {
 
 pub fn work_out(table: Table, case: Case) -> Outcome fails Referral {
   claim if succeeds { is_settled(result.plot, case) }
+  claim if succeeds { follows_table(result.plot, table, case) }
+  claim if overlap(table.fixed_shares, case) { fails Referral { kind: :rules_conflict, .. } }
 
   awards = award(table.fixed_shares, case)
-  asked = over_common_denominator(awards.map(own => own?.share else Fraction.zero()))
+  asked = amounts(awards)
+  proof amounts_are_due(asked, awards, table.fixed_shares, case)
   after_fixed = Plot.new(asked, owner: case.tree.deceased)
 
   var plot = copy after_fixed
   descent = distribute(edit plot, table.remainders, case)
 
+  fewest = plot.in_fewest_parts()
+  proof same_shares_follow(fewest, plot, asked)
+
   awarded = Fraction.new(sum_of(asked.numerators), asked.denominator)
-  Outcome { awards, awarded, after_fixed, descent, plot: plot.in_fewest_parts() }
+  Outcome { awards, awarded, after_fixed, descent, plot: fewest }
+}
+
+// `asked` is the fixed shares over some denominator. Which one makes no difference.
+pub spec fn follows_table(plot: Plot, table: Table, case: Case) -> Bool {
+  any asked: Common {
+    are_due(asked, table.fixed_shares, case) and follows_from(plot, asked)
+  }
+}
+
+spec fn follows_from(plot: Plot, asked: Common) -> Bool {
+  sum = total(asked.numerators)
+  if sum >= asked.denominator.value() {
+    every at, parts in asked.numerators { plot.gives(at, parts.value(), sum) }
+  }
+}
+
+proof fn same_shares_follow(one: Plot, other: Plot, asked: Common) {
+  require one.has_shares_of(other), follows_from(other, asked)
+  claim follows_from(one, asked)
+
+  sum = total(asked.numerators)
+  if sum >= asked.denominator.value() {
+    prove every at, parts in asked.numerators { one.gives(at, parts.value(), sum) } by {
+      same_share(one, other, at, parts.value(), sum)
+    }
+  }
 }

@@ -38,6 +38,11 @@ pub fn Plot.new(asked: Common, owner: Size) -> Plot {
   Plot { whole: asked.denominator, held }
 }
 
+// Whether someone's share is exactly `parts` out of `whole`.
+pub spec fn Plot.gives(self, holder: Int, parts: Int, whole: Int) -> Bool {
+  @held.get(holder) is some(own) and own.value() * whole == parts * @whole.value()
+}
+
 pub fn Plot.share_of(self, holder: Size) -> Fraction {
   require holder < @held.size
   claim result.equals(@held[holder].value(), @whole.value())
@@ -122,9 +127,7 @@ fn Plot.hand_out(edit self, giver: Size, takers: [Size], portion: Nat) {
 pub fn Plot.in_fewest_parts(self) -> Plot {
   claim result.held.size == @held.size
   claim every at, parts in @held { (result.held[at].value() == 0) == (parts.value() == 0) }
-  claim every at, parts in @held {
-    result.held[at].value() * @whole.value() == parts.value() * result.whole.value()
-  }
+  claim result.has_shares_of(self)
 
   var common = @whole
   for parts in @held { common = common.gcd(parts) }
@@ -132,6 +135,31 @@ pub fn Plot.in_fewest_parts(self) -> Plot {
   held = @held.map(parts => divided_exactly(parts, common))
   proof total_scales(held, @held, common.value())
   Plot { whole: divided_exactly(@whole, common), held }
+}
+
+pub spec fn Plot.has_shares_of(self, other: Plot) -> Bool {
+  @held.size == other.held.size
+    and every at, parts in other.held { @gives(at, parts.value(), other.whole.value()) }
+}
+
+pub proof fn same_share(one: Plot, other: Plot, holder: Int, parts: Int, whole: Int) {
+  require one.has_shares_of(other), other.gives(holder, parts, whole)
+  claim one.gives(holder, parts, whole)
+
+  same_ratio(
+    one.held[holder].value(),
+    one.whole.value(),
+    other.held[holder].value(),
+    other.whole.value(),
+    parts,
+    whole,
+  )
+}
+
+// If a/b is c/d, and c/d is e/f, then a/b is e/f.
+proof fn same_ratio(a: Int, b: Int, c: Int, d: Int, e: Int, f: Int) {
+  require d > 0, a * d == c * b, c * f == e * d
+  claim a * f == e * b
 }
 
 proof fn total_scales(small: [Nat], large: [Nat], factor: Int) {

@@ -29,6 +29,7 @@ pub spec fn is_settled(plot: Plot, case: Case) -> Bool {
 pub fn distribute(edit plot: Plot, rules: [Remainder], case: Case) -> Descent? fails Referral {
   proved require awaits_remainder(plot, case)
   claim if succeeds { is_settled(plot, case) }
+  claim if (old plot).held[case.tree.deceased].value() == 0 { succeeds and plot == old plot }
 
   if plot.held[case.tree.deceased].is_zero() { return none }
 
