@@ -8,7 +8,7 @@ import ./src/explain { Reason, explain, name_exclusions }
 import ./src/family { Family, Person, Tree }
 import ./src/fixed { overlap }
 import ./src/fraction { Fraction }
-import ./src/outcome { follows_table, work_out }
+import ./src/outcome { follows_table, has_grounds, work_out }
 import ./src/plot { Plot, total }
 import ./src/referral { Referral }
 import ./src/rules { Table }
@@ -56,6 +56,11 @@ pub fn divide(table: Table, family: Family) -> Division fails Referral {
     if overlap(table.fixed_shares, case) { fails Referral { kind: :rules_conflict, .. } }
   }
 
+  // A case that can be divided is never sent back.
+  claim if case_of(table, family) returns case {
+    if fails referral { has_grounds(referral.kind, table, case) }
+  }
+
   case = case_of(table, family)
   division = divide_case(table, case)
   proof members_are_the_family(division, case.tree, family)
@@ -87,6 +92,7 @@ fn divide_case(table: Table, case: Case) -> Division {
 
   claim if succeeds { result.follows_exclusions(table, case) }
   claim if succeeds { result.has_due_amounts(table, case) }
+  claim if fails referral { has_grounds(referral.kind, table, case) }
   claim if overlap(table.fixed_shares, case) { fails Referral { kind: :rules_conflict, .. } }
 
   outcome = work_out(table, case)

@@ -3,7 +3,7 @@
 import ./case { Case }
 import ./fraction { Fraction }
 import ./plot { Plot }
-import ./referral { Referral, listed }
+import ./referral { Kind, Referral, listed }
 import ./rules { Remainder }
 
 // Land that went from one person to several, in equal parts. The first giver is the deceased.
@@ -25,11 +25,45 @@ pub spec fn is_settled(plot: Plot, case: Case) -> Bool {
     and every at, parts in plot.held { parts.value() == 0 or case.is_eligible[at] }
 }
 
+// Whether land that reached someone would find an heir: the person themself, or someone who stands
+// in for them.
+spec fn finds_heir(at: Int, rule: Remainder, case: Case) -> Bool {
+  decreases case.tree.members.size - at
+
+  if case.may_inherit(at) { return true }
+  member = case.tree.members.get(at) else return false
+  rule.passes_down
+    and at != case.tree.deceased
+    and any child in member.children { finds_heir(child, rule, case) }
+}
+
+// Whether a rule applies, and has an heir.
+spec fn is_open(rule: Remainder, case: Case) -> Bool {
+  case.meets(rule.when) and any head in case.groups.of(rule.group) { finds_heir(head, rule, case) }
+}
+
+// Whether this rule is open, and ranks strictly before every other that is.
+pub spec fn prevails(index: Int, rules: [Remainder], case: Case) -> Bool {
+  0 <= index < rules.size and is_open(rules[index], case) and every other, rule in rules {
+    if other != index and is_open(rule, case) { rules[index].rank < rule.rank }
+  }
+}
+
+// Why a remainder would have to go back to the clerk, if it would.
+pub spec fn impasse(rules: [Remainder], case: Case) -> Kind? {
+  if any index in 0..rules.size { prevails(index, rules, case) } { return none }
+  if any rule in rules { is_open(rule, case) } { Kind.rules_conflict } else { Kind.no_heir }
+}
+
 // Hands on all that the deceased still holds. Returns none if that's nothing.
 pub fn distribute(edit plot: Plot, rules: [Remainder], case: Case) -> Descent? fails Referral {
   proved require awaits_remainder(plot, case)
   claim if succeeds { is_settled(plot, case) }
   claim if (old plot).held[case.tree.deceased].value() == 0 { succeeds and plot == old plot }
+  claim if fails referral { impasse(rules, case) == referral.kind }
+  claim if succeeds and (old plot).held[case.tree.deceased].value() > 0 {
+    result is some(descent) and prevails(descent.rule, rules, case)
+  }
 
   if plot.held[case.tree.deceased].is_zero() { return none }
 
@@ -37,11 +71,11 @@ pub fn distribute(edit plot: Plot, rules: [Remainder], case: Case) -> Descent? f
   Descent { rule, transfers: pass_down(edit plot, rules[rule], case) }
 }
 
-// Returns, for each person, whether land that reached them would find an heir: the person
-// themself, or someone who stands in for them.
+// Returns, for each person, whether land that reached them would find an heir.
 fn branches_with_heirs(rule: Remainder, case: Case) -> List<Bool> {
   claim result.size == case.tree.size()
   claim every at in 0..result.size { is_sound_at(at, result, case) }
+  claim every at, found in result { found == finds_heir(at, rule, case) }
 
   var has_heir = copy case.is_eligible
   if not rule.passes_down { return has_heir }
@@ -65,20 +99,34 @@ spec fn is_sound_at(at: Int, has_heir: [Bool], case: Case) -> Bool {
 
 // Returns the members of the rule's group whose branches have an heir.
 fn heads_with_heirs(rule: Remainder, case: Case) -> List<Size> {
+  claim result == with_heirs(case.groups.of(rule.group), rule, case)
+
   has_heir = branches_with_heirs(rule, case)
   case.groups.members(rule.group).filter(at => has_heir[at])
 }
 
+spec fn with_heirs(people: [Size], rule: Remainder, case: Case) -> [Size] {
+  people.filter(at => finds_heir(at, rule, case))
+}
+
 fn can_take(rule: Remainder, case: Case) -> Bool {
+  claim result == is_open(rule, case)
+
   case.first_unmet(rule.when) is none and not heads_with_heirs(rule, case).is_empty()
 }
 
 fn choose(rules: [Remainder], case: Case, rest: Fraction) -> Size {
-  claim if succeeds { result < rules.size and can_take(rules[result], case) }
+  claim if succeeds { prevails(result, rules, case) }
+  claim if fails referral { impasse(rules, case) == referral.kind }
 
   var open = List<Size>()
   for index, rule in rules {
-    invariant every i in open { i < rules.size and can_take(rules[i], case) }
+    invariant every i in open { i < index and is_open(rules[i], case) }
+    invariant every i in 0..index {
+      if is_open(rules[i], case) { open.has(i) }
+    }
+
+    invariant open.all_distinct(i => i)
 
     if can_take(rule, case) { open.push(index) }
   }
@@ -114,7 +162,7 @@ fn no_heir(rules: [Remainder], case: Case, rest: Fraction) -> Referral {
 
 // Parents come first in the tree, so all that's due to someone has arrived before they pass it on.
 fn pass_down(edit plot: Plot, rule: Remainder, case: Case) -> List<Transfer> {
-  proved require can_take(rule, case) and awaits_remainder(plot, case)
+  proved require is_open(rule, case) and awaits_remainder(plot, case)
   claim is_settled(plot, case)
 
   has_heir = branches_with_heirs(rule, case)
