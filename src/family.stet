@@ -3,6 +3,7 @@
 import graph { Graph }
 import json { Json }
 
+import ./lists { add_at }
 import ./referral { Referral, listed }
 
 pub data Person {
@@ -46,6 +47,20 @@ pub type Tree { pub readonly members: List<Member>, pub readonly deceased: Size 
       every child in member.children { at < child < members.size }
     }
   claim @members.all_distinct(member => member.person.id)
+  claim every member in @members { member.children.all_distinct(at => at) }
+  claim are_linked(@members)
+
+// The links are just those that were entered, and go both ways.
+spec fn are_linked(members: [Member]) -> Bool {
+  every at, one in members {
+    every other_at, other in members {
+      one.parents.has(other_at) == one.person.parents.has(other.person.id)
+        and other.children.has(at) == one.person.parents.has(other.person.id)
+        and one.spouses.has(other_at)
+          == (one.person.spouses.has(other.person.id) or other.person.spouses.has(one.person.id))
+    }
+  }
+}
 
 pub fn Tree.size(self) -> Size { @members.size }
 
@@ -139,10 +154,26 @@ fn places_by_id(people: [Person]) -> Map<Text, Size> {
   places
 }
 
+spec fn are_places_of(found: [Size], ids: [Text], places: Map<Text, Size>) -> Bool {
+  (every at in found {
+    any id in ids { places.get(id) == at }
+  })
+    and every id in ids {
+      any at in found { places.get(id) == at }
+    }
+}
+
 // Looks up the relatives that a person's entry names.
 fn find_all(ids: [Text], named_by: Person, places: Map<Text, Size>) -> List<Size> {
+  claim if succeeds {
+    are_places_of(result, ids, places) and result.all_distinct(at => at)
+  }
+
   var found = List<Size>()
-  for id in ids.sorted() {
+  in_order = ids.sorted()
+  for done, id in in_order {
+    invariant found.size == done and every i in 0..done { places.get(in_order[i]) == found[i] }
+
     at = places.get(id) else fail invalid(
       [named_by.id],
       "The entry for \"{named_by.id}\" names \"{id}\", who isn't among the people.",
@@ -155,6 +186,9 @@ fn find_all(ids: [Text], named_by: Person, places: Map<Text, Size>) -> List<Size
 }
 
 fn without_repeats(take places: List<Size>) -> List<Size> {
+  claim result.all_distinct(at => at)
+  claim every at: Size { result.has(at) == (old places).has(at) }
+
   places.sort()
   places.dedup()
   places
@@ -190,38 +224,73 @@ spec fn holds_just(members: [Member], people: [Person]) -> Bool {
 }
 
 fn linked(people: [Person], places: Map<Text, Size>) -> List<Member> {
+  proved require is_index_of(places, people)
   claim if succeeds { holds_just(result, people) }
+  claim if succeeds {
+    every member in result { member.children.all_distinct(at => at) }
+  }
+
+  claim if succeeds { are_linked(result) }
 
   var namesakes = Map<Text, Int>()
   for person in people { namesakes.increment(person.name) }
 
-  var members = people.map(person => Member {
-    person,
-    label: label_of(person, is_name_shared: namesakes.get(person.name) != 1),
-    parents: [],
-    children: [],
-    spouses: [],
-  })
-
+  var parents = List<List<Size>>(), spouses = List<List<Size>>()
   for at, person in people {
-    for parent in find_all(person.parents, person, places) {
-      members[at].parents.push(parent)
-      members[parent].children.push(at)
+    invariant parents.size == at and spouses.size == at
+    invariant every i, own in parents {
+      are_named(own, people[i].parents, people) and own.all_distinct(parent => parent)
     }
 
-    for spouse in find_all(person.spouses, person, places) {
-      if spouse == at {
-        fail invalid([person.id], "\"{person.id}\" is entered as their own spouse.")
-      }
+    invariant every i, own in spouses {
+      are_named(own, people[i].spouses, people) and own.all_distinct(spouse => spouse)
+    }
 
-      members[at].spouses.push(spouse)
-      members[spouse].spouses.push(at)
+    parents.push(find_all(person.parents, person, places))
+    spouses.push(find_all(person.spouses, person, places))
+    if spouses[at].has(at) {
+      fail invalid([person.id], "\"{person.id}\" is entered as their own spouse.")
     }
   }
 
-  for edit member in members { member.spouses = without_repeats(member.spouses) }
+  children = turned_around(parents)
+  named_as_spouse_by = turned_around(spouses)
+  List.filled_by(people.size, at => Member {
+    person: people[at],
+    label: label_of(people[at], is_name_shared: namesakes.get(people[at].name) != 1),
+    parents: parents[at],
+    children: children[at],
+    spouses: without_repeats(spouses[at] + named_as_spouse_by[at]),
+  })
+}
 
-  members
+spec fn are_named(found: [Size], ids: [Text], people: [Person]) -> Bool {
+  every at, person in people { found.has(at) == ids.has(person.id) }
+}
+
+// Given whom each person links to, returns who links to each.
+fn turned_around(links: [List<Size>]) -> List<List<Size>> {
+  proved require every own in links { own.all_distinct(to => to) }
+  claim result.size == links.size and every own in result { own.all_distinct(from => from) }
+  claim every to, back in result {
+    every from, own in links { back.has(from) == own.has(to) }
+  }
+
+  var backs = List.filled(links.size, List<Size>())
+  for from, own in links {
+    invariant backs.size == links.size
+    invariant every back in backs {
+      back.all_distinct(i => i) and every i in back { i < from }
+    }
+
+    invariant every to, back in backs {
+      every i in 0..from { back.has(i) == links[i].has(to) }
+    }
+
+    add_at(edit backs, own, from)
+  }
+
+  backs
 }
 
 fn label_of(person: Person, is_name_shared: Bool) -> Text {

@@ -2,6 +2,7 @@
 
 import ./case { Case }
 import ./fraction { Common, Fraction, over_common_denominator }
+import ./lists { add_at }
 import ./referral { Referral, listed }
 import ./rules { FixedShare }
 
@@ -99,20 +100,10 @@ fn all_offers(rules: [FixedShare], case: Case) -> List<List<Award>> {
     offer = Award { rule: index, share, takers: takers.size }
     prove offer.follows(rules, case)
     prove every at in 0..offers.size { takers.has(at) == gives(rule, at, case) }
-    add_offer(edit offers, offer, takers)
+    add_at(edit offers, takers, offer)
   }
 
   offers
-}
-
-fn add_offer(edit offers: List<List<Award>>, offer: Award, takers: [Size]) {
-  proved require takers.all_distinct(at => at)
-  claim offers.size == (old offers).size
-  claim every at, own in old offers {
-    offers[at] == if takers.has(at) { own + [offer] } else { own }
-  }
-
-  for at in takers { offers[at].push(offer) }
 }
 
 // Whether there's one offer for each rule, among the first `done`, that gives the person a share.
