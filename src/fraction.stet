@@ -66,6 +66,7 @@ pub fn Fraction.divided_by(self, count: Size) -> Fraction {
 // Returns the quotient, or none if the division would leave a remainder.
 pub fn exact_quotient(number: Nat, divisor: Nat) -> Nat? {
   claim if result is some(quotient) { quotient.value() * divisor.value() == number.value() }
+  claim if divisor.value() > 0 { (result is none) == (number.value() % divisor.value() != 0) }
 
   division = try number.div_rem(divisor)
   if division.remainder.is_zero() { division.quotient } else { none }

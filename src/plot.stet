@@ -50,6 +50,33 @@ pub fn Plot.share_of(self, holder: Size) -> Fraction {
   Fraction.new(@held[holder], @whole)
 }
 
+// How many pieces each part is cut into, so that `parts` can be split `count` ways.
+pub spec fn cuts_for(parts: Int, count: Int) -> Int {
+  if count > 0 and parts % count != 0 { count } else { 1 }
+}
+
+// How many of those pieces each taker gets.
+pub spec fn portion_of(parts: Int, count: Int) -> Int {
+  claim if count > 0 { result * count == parts * cuts_for(parts, count) }
+
+  if count > 0 and parts % count == 0 { parts / count } else { parts }
+}
+
+pub spec fn Plot.is_split_of(self, before: Plot, giver: Int, takers: [Size]) -> Bool {
+  given = before.held.get(giver) else return false
+  factor = cuts_for(given.value(), takers.size)
+  portion = portion_of(given.value(), takers.size)
+  not takers.is_empty()
+    and not takers.has(giver)
+    and @whole.value() == before.whole.value() * factor
+    and @held.size == before.held.size
+    and @held[giver].value() == 0
+    and every at, parts in before.held {
+      at == giver
+        or @held[at].value() == parts.value() * factor + (if takers.has(at) { portion } else { 0 })
+    }
+}
+
 // Moves all that `giver` holds to the `takers`, in equal amounts.
 pub fn Plot.split(edit self, giver: Size, takers: [Size]) {
   proved require giver < @held.size and not takers.is_empty()
@@ -67,14 +94,22 @@ pub fn Plot.split(edit self, giver: Size, takers: [Size]) {
           * @whole.value()
   }
 
+  claim if takers.all_distinct(at => at) { @is_split_of(old self, giver, takers) }
+
   count = Nat.from_u64(u64(takers.size))
   if exact_quotient(@held[giver], count) is none { @cut_finer(count) }
   portion = divided_exactly(@held[giver], count)
 
-  spec factor = if exact_quotient((old @held)[giver], count) is none { takers.size } else { 1 }
+  spec factor = cuts_for((old @held)[giver].value(), takers.size)
   prove @whole.value() == (old @whole).value() * factor
   prove every at, parts in old @held { @held[at].value() == parts.value() * factor }
+  prove portion.value() == portion_of((old @held)[giver].value(), takers.size)
   @hand_out(giver, takers, portion)
+  prove if takers.all_distinct(at => at) {
+    every at in 0..@held.size {
+      takers.count_of(at) == if takers.has(at) { 1 } else { 0 }
+    }
+  }
 
   prove every at, parts in old @held {
     at == giver

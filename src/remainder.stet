@@ -1,6 +1,7 @@
 // Passes what the fixed shares leave down the family's branches.
 
 import ./case { Case }
+import ./flow { Flow, no_flow, nothing_has_moved, split_is_recorded }
 import ./fraction { Fraction }
 import ./plot { Plot }
 import ./referral { Kind, Referral, listed }
@@ -55,6 +56,23 @@ pub spec fn impasse(rules: [Remainder], case: Case) -> Kind? {
   if any rule in rules { is_open(rule, case) } { Kind.rules_conflict } else { Kind.no_heir }
 }
 
+// For each person, those whom they hand land to. The deceased hands it to the rule's group, someone
+// eligible keeps it, and anyone else hands it to their children. Only branches with an heir count.
+pub spec fn branches_under(rule: Remainder, case: Case) -> [List<Size>] {
+  range_list(0, case.tree.members.size).map(at => branches_of(at, rule, case))
+}
+
+spec fn branches_of(at: Int, rule: Remainder, case: Case) -> [Size] {
+  if at == case.tree.deceased { return with_heirs(case.groups.of(rule.group), rule, case) }
+  if case.may_inherit(at) { return [] }
+  member = case.tree.members.get(at) else return []
+  with_heirs(member.children, rule, case)
+}
+
+pub spec fn is_passed_down(start: Plot, end: Plot, rule: Remainder, case: Case) -> Bool {
+  any flow: Flow { flow.leads(start, end, branches_under(rule, case)) }
+}
+
 // Hands on all that the deceased still holds. Returns none if that's nothing.
 pub fn distribute(edit plot: Plot, rules: [Remainder], case: Case) -> Descent? fails Referral {
   proved require awaits_remainder(plot, case)
@@ -62,7 +80,9 @@ pub fn distribute(edit plot: Plot, rules: [Remainder], case: Case) -> Descent? f
   claim if (old plot).held[case.tree.deceased].value() == 0 { succeeds and plot == old plot }
   claim if fails referral { impasse(rules, case) == referral.kind }
   claim if succeeds and (old plot).held[case.tree.deceased].value() > 0 {
-    result is some(descent) and prevails(descent.rule, rules, case)
+    result is some(descent)
+      and prevails(descent.rule, rules, case)
+      and is_passed_down(old plot, plot, rules[descent.rule], case)
   }
 
   if plot.held[case.tree.deceased].is_zero() { return none }
@@ -164,26 +184,65 @@ fn no_heir(rules: [Remainder], case: Case, rest: Fraction) -> Referral {
 fn pass_down(edit plot: Plot, rule: Remainder, case: Case) -> List<Transfer> {
   proved require is_open(rule, case) and awaits_remainder(plot, case)
   claim is_settled(plot, case)
+  claim is_passed_down(old plot, plot, rule, case)
 
   has_heir = branches_with_heirs(rule, case)
   heads = heads_with_heirs(rule, case)
+  proof nothing_has_moved(plot, branches_under(rule, case))
+  prove is_passed_down(plot, plot, rule, case)
   var transfers: List<Transfer> = [transfer(edit plot, case.tree.deceased, heads)]
+  proof passes_further(old plot, old plot, plot, case.tree.deceased, rule, case)
 
   for at, member in case.tree.members {
     invariant plot.held.size == case.tree.size()
+    invariant is_passed_down(old plot, plot, rule, case)
     invariant every i, parts in plot.held {
       parts.value() == 0 or case.is_eligible[i] or (i >= at and has_heir[i])
     }
 
     if case.is_eligible[at] or plot.held[at].is_zero() { continue }
-    transfers.push(transfer(edit plot, at, member.children.filter(child => has_heir[child])))
+    children = member.children.filter(child => has_heir[child])
+    prove children == branches_of(at, rule, case) by {
+      filter_same(member.children, child => has_heir[child], child => finds_heir(child, rule, case))
+    }
+
+    spec before = plot
+    transfers.push(transfer(edit plot, at, children))
+    proof passes_further(old plot, before, plot, at, rule, case)
   }
 
   transfers
 }
 
-inline fn transfer(edit plot: Plot, giver: Size, take takers: List<Size>) -> Transfer {
+fn transfer(edit plot: Plot, giver: Size, take takers: List<Size>) -> Transfer {
+  proved require giver < plot.held.size and not takers.is_empty() and takers.all_distinct(at => at)
+  proved require every taker in takers { taker < plot.held.size and taker != giver }
+  claim plot.is_split_of(old plot, giver, old takers)
+  claim every at, parts in old plot.held {
+    if parts.value() == 0 and not (old takers).has(at) { plot.held[at].value() == 0 }
+  }
+
   amount = plot.share_of(giver)
   plot.split(giver, takers)
   Transfer { giver, takers, amount }
+}
+
+proof fn passes_further(
+  start: Plot,
+  before: Plot,
+  after: Plot,
+  giver: Size,
+  rule: Remainder,
+  case: Case,
+) {
+  require is_passed_down(start, before, rule, case), giver < case.tree.members.size
+  require after.is_split_of(before, giver, branches_of(giver, rule, case))
+  claim is_passed_down(start, after, rule, case)
+
+  branches = branches_under(rule, case)
+  prove every flow: Flow {
+    if flow.leads(start, before, branches) { is_passed_down(start, after, rule, case) }
+  } by {
+    split_is_recorded(flow, start, before, after, giver, branches)
+  }
 }
