@@ -2,11 +2,14 @@
 
 import ./case { Case }
 import ./fixed { Award, amounts, amounts_are_due, are_due, award, overlap }
+import ./flow { Flow }
 import ./fraction { Common, Fraction }
 import ./plot { Plot, same_share, sum_of, total }
 import ./referral { Kind, Referral }
-import ./remainder { Descent, distribute, impasse, is_settled, prevails }
-import ./rules { Table }
+import ./remainder {
+  Descent, branches_under, distribute, impasse, is_passed_down, is_settled, prevails,
+}
+import ./rules { Remainder, Table }
 
 pub data Outcome {
   // An item for each person, before any reduction.
@@ -34,7 +37,13 @@ pub fn work_out(table: Table, case: Case) -> Outcome fails Referral {
   descent = distribute(edit plot, table.remainders, case)
 
   fewest = plot.in_fewest_parts()
-  proof same_shares_follow(fewest, plot, asked, table, case)
+  proof if descent is some(chosen) {
+    rest_was_passed_down(asked, after_fixed, plot, fewest, table.remainders[chosen.rule], case)
+  } else {
+    shares_were_reduced(asked, plot, fewest)
+  }
+
+  prove follows_from(fewest, asked, table.remainders, case)
 
   awarded = Fraction.new(sum_of(asked.numerators), asked.denominator)
   Outcome { awards, awarded, after_fixed, descent, plot: fewest }
@@ -42,17 +51,46 @@ pub fn work_out(table: Table, case: Case) -> Outcome fails Referral {
 
 // `asked` is the fixed shares over some denominator. Which one makes no difference.
 pub spec fn follows_table(plot: Plot, table: Table, case: Case) -> Bool {
-  any asked: Common {
-    are_due(asked, table.fixed_shares, case) and follows_from(plot, asked, table, case)
+  is_settled(plot, case) and any asked: Common {
+    are_due(asked, table.fixed_shares, case) and follows_from(plot, asked, table.remainders, case)
   }
 }
 
-spec fn follows_from(plot: Plot, asked: Common, table: Table, case: Case) -> Bool {
-  sum = total(asked.numerators)
-  if sum >= asked.denominator.value() {
-    every at, parts in asked.numerators { plot.gives(at, parts.value(), sum) }
+spec fn follows_from(plot: Plot, asked: Common, rules: [Remainder], case: Case) -> Bool {
+  if rest_after(asked) <= 0 { return is_in_proportion(plot, asked) }
+
+  any index, rule in rules {
+    prevails(index, rules, case) and has_rest_by(plot, asked, rule, case)
+  }
+}
+
+spec fn rest_after(asked: Common) -> Int { asked.denominator.value() - total(asked.numerators) }
+
+// Each person has their fixed share over the sum of them all.
+spec fn is_in_proportion(plot: Plot, asked: Common) -> Bool {
+  every at, parts in asked.numerators { plot.gives(at, parts.value(), total(asked.numerators)) }
+}
+
+// Each person has their fixed share in full, and what reaches them down the rule's branches.
+spec fn has_rest_by(plot: Plot, asked: Common, rule: Remainder, case: Case) -> Bool {
+  any flow: Flow { is_left_by(plot, flow, asked, rule, case) }
+}
+
+spec fn is_left_by(plot: Plot, flow: Flow, asked: Common, rule: Remainder, case: Case) -> Bool {
+  flow.scale > 0 and every at in 0..asked.numerators.size {
+    plot.gives(
+      at,
+      flow.leaves(at, starts_with(at, asked, case), branches_under(rule, case)),
+      asked.denominator.value() * flow.scale,
+    )
+  }
+}
+
+spec fn starts_with(at: Int, asked: Common, case: Case) -> Int {
+  if at == case.tree.deceased {
+    rest_after(asked)
   } else {
-    any index in 0..table.remainders.size { prevails(index, table.remainders, case) }
+    asked.numerators.get(at)?.value() else 0
   }
 }
 
@@ -61,18 +99,36 @@ pub spec fn has_grounds(kind: Kind, table: Table, case: Case) -> Bool {
   if overlap(table.fixed_shares, case) { return kind is :rules_conflict }
 
   impasse(table.remainders, case) == kind and any asked: Common {
-    are_due(asked, table.fixed_shares, case) and total(asked.numerators) < asked.denominator.value()
+    are_due(asked, table.fixed_shares, case) and rest_after(asked) > 0
   }
 }
 
-proof fn same_shares_follow(one: Plot, other: Plot, asked: Common, table: Table, case: Case) {
-  require one.has_shares_of(other), follows_from(other, asked, table, case)
-  claim follows_from(one, asked, table, case)
+proof fn shares_were_reduced(asked: Common, plot: Plot, fewest: Plot) {
+  require is_in_proportion(plot, asked), fewest.has_shares_of(plot)
+  claim is_in_proportion(fewest, asked)
 
   sum = total(asked.numerators)
-  if sum >= asked.denominator.value() {
-    prove every at, parts in asked.numerators { one.gives(at, parts.value(), sum) } by {
-      same_share(one, other, at, parts.value(), sum)
+  prove every at, parts in asked.numerators { fewest.gives(at, parts.value(), sum) } by {
+    same_share(fewest, plot, at, parts.value(), sum)
+  }
+}
+
+proof fn rest_was_passed_down(
+  asked: Common,
+  start: Plot,
+  end: Plot,
+  fewest: Plot,
+  rule: Remainder,
+  case: Case,
+) {
+  require start.whole.value() == asked.denominator.value(), start.held.size == asked.numerators.size
+  require every at, parts in start.held { parts.value() == starts_with(at, asked, case) }
+  require is_passed_down(start, end, rule, case), fewest.has_shares_of(end)
+  claim has_rest_by(fewest, asked, rule, case)
+
+  prove every flow: Flow {
+    if flow.leads(start, end, branches_under(rule, case)) {
+      is_left_by(fewest, flow, asked, rule, case)
     }
   }
 }

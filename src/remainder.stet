@@ -77,7 +77,10 @@ pub spec fn is_passed_down(start: Plot, end: Plot, rule: Remainder, case: Case) 
 pub fn distribute(edit plot: Plot, rules: [Remainder], case: Case) -> Descent? fails Referral {
   proved require awaits_remainder(plot, case)
   claim if succeeds { is_settled(plot, case) }
-  claim if (old plot).held[case.tree.deceased].value() == 0 { succeeds and plot == old plot }
+  claim if (old plot).held[case.tree.deceased].value() == 0 {
+    succeeds and result is none and plot == old plot
+  }
+
   claim if fails referral { impasse(rules, case) == referral.kind }
   claim if succeeds and (old plot).held[case.tree.deceased].value() > 0 {
     result is some(descent)
