@@ -35,9 +35,9 @@ pub spec fn Case.excludes(self, rule: Exclusion, at: Int) -> Bool {
   covers(rule, at, @tree, @groups) and @meets(rule.when)
 }
 
-// Whether each person's bars are just those of this table's rules that exclude them.
+// Whether the groups are this table's, and each person's bars are just its rules that exclude them.
 pub spec fn Case.is_under(self, table: Table) -> Bool {
-  every at, own in @bars {
+  @groups.are_of(table, @tree) and every at, own in @bars {
     are_bars_of(at, own, table.exclusions, @is_eligible, @tree, @groups)
   }
 }

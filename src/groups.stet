@@ -9,12 +9,67 @@ pub type Groups { by_name: Map<Text, List<Size>> }
   claim every _, members in @by_name { members.all_distinct(at => at) }
 
 pub fn Groups.new(table: Table, tree: Tree) -> Groups fails Referral {
+  claim if succeeds { result.are_of(table, tree) }
+
   check_facts(table, tree)
 
   var by_name = Map<Text, List<Size>>()
   for name, group in table.groups { by_name[name] = members_of(group, tree) }
 
   Groups { by_name }
+}
+
+// Whether each of the table's groups has just the people that its definition describes.
+pub spec fn Groups.are_of(self, table: Table, tree: Tree) -> Bool {
+  every name, group in table.groups { are_members(@of(name), group, tree) }
+}
+
+spec fn are_members(members: [Size], group: Group, tree: Tree) -> Bool {
+  (every at in members { at < tree.members.size }) and every at, member in tree.members {
+    members.has(at) == (reaches(group.path, at, tree) and fits(member.person.facts, group))
+  }
+}
+
+spec fn fits(facts: [Text], group: Group) -> Bool {
+  (every fact in group.having { facts.has(fact) })
+    and every fact in group.lacking { not facts.has(fact) }
+}
+
+// Whether a path leads to someone from the deceased.
+spec fn reaches(path: [Step], at: Size, tree: Tree) -> Bool {
+  step = path.last() else return at == tree.deceased
+  at != tree.deceased and any from in 0..tree.members.size {
+    reaches(path[..path.size - 1], from, tree) and leads(step, from, at, tree)
+  }
+}
+
+spec fn leads(step: Step, from: Size, to: Size, tree: Tree) -> Bool {
+  member = tree.members.get(to) else return false
+  match step {
+    :spouse => member.spouses.has(from)
+    :child => member.parents.has(from)
+    :parent => member.children.has(from)
+    :sibling => from != to and any parent in member.parents { is_child(from, parent, tree) }
+    :descendant => tree.descends(to, from)
+    :ancestor => is_ancestor(to, from, tree)
+    :anyone => true
+  }
+}
+
+spec fn is_child(at: Size, parent: Size, tree: Tree) -> Bool {
+  tree.members.get(parent) is some(member) and member.children.has(at)
+}
+
+spec fn is_ancestor(at: Size, of: Size, tree: Tree) -> Bool {
+  decreases tree.members.size - at
+
+  member = tree.members.get(at) else return false
+  at != tree.deceased
+    and any child in member.children { child == of or is_ancestor(child, of, tree) }
+}
+
+spec fn is_next(step: Step, is_start: [Bool], at: Size, tree: Tree) -> Bool {
+  any from in 0..tree.members.size { is_start.get(from) == true and leads(step, from, at, tree) }
 }
 
 // `members`, for claims, which need an answer for any name.
@@ -60,15 +115,16 @@ fn check_facts(table: Table, tree: Tree) {
 
 fn members_of(group: Group, tree: Tree) -> List<Size> {
   claim result.all_distinct(at => at)
+  claim are_members(result, group, tree)
 
-  var is_reached = List.filled_by(tree.size(), at => at == tree.deceased)
-  for step in group.path {
-    is_reached = after_step(step, is_reached, tree)
-    is_reached[tree.deceased] = false
-  }
-
+  is_reached = after_path(group.path, tree)
   var members = List<Size>()
   for at, member in tree.members {
+    invariant every i in members { i < at }
+    invariant every i in 0..at {
+      members.has(i) == (is_reached[i] and fits(tree.members[i].person.facts, group))
+    }
+
     facts = member.person.facts
     if is_reached[at]
         and group.having.all(fact => facts.has(fact))
@@ -80,7 +136,27 @@ fn members_of(group: Group, tree: Tree) -> List<Size> {
   members
 }
 
+fn after_path(path: [Step], tree: Tree) -> List<Bool> {
+  claim result.size == tree.size()
+    and every at, found in result { found == reaches(path, at, tree) }
+
+  var is_reached = List.filled_by(tree.size(), at => at == tree.deceased)
+  for done, step in path {
+    invariant is_reached.size == tree.size()
+    invariant every at, found in is_reached { found == reaches(path[..done], at, tree) }
+
+    is_reached = after_step(step, is_reached, tree)
+    is_reached[tree.deceased] = false
+  }
+
+  is_reached
+}
+
 fn after_step(step: Step, is_start: [Bool], tree: Tree) -> List<Bool> {
+  proved require is_start.size == tree.size()
+  claim result.size == tree.size()
+  claim every at, found in result { found == is_next(step, is_start, at, tree) }
+
   match step {
     :spouse => tree.members.map(member => member.spouses.any(at => is_start[at]))
     :child => tree.members.map(member => member.parents.any(at => is_start[at]))
@@ -94,9 +170,28 @@ fn after_step(step: Step, is_start: [Bool], tree: Tree) -> List<Bool> {
 
 // Half-siblings count, and nobody is their own sibling.
 fn siblings(is_start: [Bool], tree: Tree) -> List<Bool> {
+  proved require is_start.size == tree.size()
+  claim result.size == tree.size()
+  claim every at, found in result { found == is_next(:sibling, is_start, at, tree) }
+
   starts_below = tree.members.map(member => member.children.count(at => is_start[at]))
+  prove every parent, member in tree.members {
+    every at in member.children {
+      (starts_below[parent] > if is_start[at] { 1 } else { 0 })
+        == any other in member.children { other != at and is_start[other] }
+    }
+  } by {
+    another_is_counted(member.children, is_start)
+  }
+
   List.filled_by(tree.size(), at => {
     own = if is_start[at] { 1 } else { 0 }
+    prove every parent in tree.members[at].parents {
+      if parent < starts_below.size and starts_below[parent] > own {
+        is_next(:sibling, is_start, at, tree)
+      }
+    }
+
     tree.members[at].parents.any(parent => starts_below[parent] > own)
   })
 }
@@ -147,8 +242,15 @@ spec fn is_handed_on(parent: Int, found: [Size?], is_marked: [Bool], tree: Tree)
 
 // As with descendants, a line stops at the deceased.
 fn ancestors(is_start: [Bool], tree: Tree) -> List<Bool> {
+  proved require is_start.size == tree.size()
+  claim result.size == tree.size()
+  claim every at, own in result { own == is_next(:ancestor, is_start, at, tree) }
+
   var found = List.filled(tree.size(), false)
   for at, member in reverse tree.members {
+    invariant found.size == tree.size()
+    invariant every i in at..found.size { found[i] == is_next(:ancestor, is_start, i, tree) }
+
     found[at] =
       at != tree.deceased and member.children.any(child => is_start[child] or found[child])
   }
@@ -165,4 +267,12 @@ proof fn no_forebear_is_missed(last: Int, found: [Size?], is_marked: [Bool], tre
   }
 
   if last >= 0 { no_forebear_is_missed(last - 1, found, is_marked, tree) }
+}
+
+proof fn another_is_counted(children: [Size], is_start: [Bool]) {
+  require children.all_distinct(at => at), every at in children { at < is_start.size }
+  claim every at in children {
+    (children.count(child => is_start[child]) > if is_start[at] { 1 } else { 0 })
+      == any other in children { other != at and is_start[other] }
+  }
 }
