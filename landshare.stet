@@ -6,12 +6,13 @@ import json { Json }
 import ./src/case { Case }
 import ./src/explain { Reason, explain, name_exclusions }
 import ./src/family { Family, Person, Tree }
-import ./src/fixed { overlap }
+import ./src/fixed { gives, overlap }
 import ./src/fraction { Fraction }
-import ./src/outcome { follows_table, has_grounds, work_out }
+import ./src/groups { anyone_is_found }
+import ./src/outcome { fixed_share_is_never_lost, follows_table, has_grounds, work_out }
 import ./src/plot { Plot, total }
 import ./src/referral { Referral }
-import ./src/rules { Table }
+import ./src/rules { Exclusion, FixedShare, Table }
 
 pub type Standing = inherits | excluded | did_not_survive | no_share
 
@@ -241,6 +242,58 @@ pub proof fn order_of_entry_is_ignored(table: Table, one: Family, other: Family)
   }
 
   permutation_sorted(by_id(one.people), by_id(other.people), (a, b) => a.id < b.id)
+}
+
+// However far the fixed shares are reduced, nobody who is due one goes away with nothing.
+pub proof fn fixed_heir_gets_land(table: Table, family: Family, rule: FixedShare, at: Size) {
+  require table.fixed_shares.has(rule), rule.share.numerator.value() > 0
+  claim if divide(table, family) returns division {
+    if case_of(table, family) returns case {
+      every share in division.shares {
+        if gives(rule, at, case) and share.id == case.tree.members[at].person.id {
+          share.standing is :inherits
+        }
+      }
+    }
+  }
+
+  prove every case: Case {
+    every plot: Plot {
+      if follows_table(plot, table, case) and gives(rule, at, case) { plot.held[at].value() > 0 }
+    }
+  } by {
+    fixed_share_is_never_lost(plot, rule, at, table, case)
+  }
+}
+
+// If the table excludes anyone with some fact, such as "renounced", then no other rule and no place
+// in the family gets such a person land. This is in terms of the input and the answer alone.
+pub proof fn renouncer_gets_no_land(table: Table, family: Family, rule: Exclusion, person: Person) {
+  require table.exclusions.has(rule), rule.when.is_empty(), family.people.has(person)
+  require table.groups.get(rule.group) is some(group) and group.takes_anyone_with(person.facts)
+  claim if divide(table, family) returns division {
+    every share in division.shares {
+      if share.id == person.id { share.parts.value() == 0 }
+    }
+  }
+
+  prove every case: Case {
+    every division: Division {
+      if case.is_under(table)
+          and case.tree.is_of(family.deceased, family.people)
+          and division.lists_once(family)
+          and division.follows_exclusions(table, case) {
+        every share in division.shares {
+          if share.id == person.id { share.standing is not :inherits }
+        }
+      }
+    }
+  } by {
+    if case.tree.members.find_where(member => member.person == person) is some(at) {
+      anyone_is_found(at, rule.group, case.groups, table, case.tree)
+      prove if at != case.tree.deceased and person.survived { case.excludes(rule, at) }
+    }
+  }
 }
 
 proof fn parts_are_the_plot(shares: [Share], held: [Nat]) {

@@ -6,12 +6,18 @@ import ./plot { Plot, cuts_for, portion_of }
 // those each person hands to each of their branches. It's one number, so the branches get the same.
 pub spec data Flow { scale: Int, portions: List<Int> }
 
+pub spec fn Flow.is_valid(self) -> Bool {
+  @scale > 0 and every portion in @portions { portion >= 0 }
+}
+
 // `branches` has, for each person, those whom they hand land to.
-pub spec fn Flow.received(self, at: Int, branches: [List<Size>]) -> Int {
+pub spec fn Flow.received(self, at: Size, branches: [List<Size>]) -> Int {
+  claim if @is_valid() { result >= 0 }
+
   range_list(0, branches.size).sum(giver => @sent(giver, at, branches))
 }
 
-spec fn Flow.sent(self, giver: Int, taker: Int, branches: [List<Size>]) -> Int {
+spec fn Flow.sent(self, giver: Int, taker: Size, branches: [List<Size>]) -> Int {
   if branches.get(giver) is some(takers) and takers.has(taker) {
     @portions.get(giver) else 0
   } else {
@@ -19,19 +25,19 @@ spec fn Flow.sent(self, giver: Int, taker: Int, branches: [List<Size>]) -> Int {
   }
 }
 
-pub spec fn Flow.handed_on(self, at: Int, branches: [List<Size>]) -> Int {
+pub spec fn Flow.handed_on(self, at: Size, branches: [List<Size>]) -> Int {
   (@portions.get(at) else 0) * (branches.get(at)?.size else 0)
 }
 
 // What someone ends up with, in small parts, if they began with `parts` of the first ones.
-pub spec fn Flow.leaves(self, at: Int, parts: Int, branches: [List<Size>]) -> Int {
+pub spec fn Flow.leaves(self, at: Size, parts: Int, branches: [List<Size>]) -> Int {
   parts * @scale + @received(at, branches) - @handed_on(at, branches)
 }
 
 pub spec fn Flow.leads(self, start: Plot, end: Plot, branches: [List<Size>]) -> Bool {
   opaque
 
-  @scale > 0
+  @is_valid()
     and @portions.size == branches.size
     and start.held.size == branches.size
     and end.held.size == branches.size

@@ -276,3 +276,14 @@ proof fn another_is_counted(children: [Size], is_start: [Bool]) {
       == any other in children { other != at and is_start[other] }
   }
 }
+
+pub proof fn anyone_is_found(at: Size, name: Str, groups: Groups, table: Table, tree: Tree) {
+  require groups.are_of(table, tree), at < tree.members.size
+  claim if table.groups.get(name) is some(group)
+      and group.takes_anyone_with(tree.members[at].person.facts) {
+    at == tree.deceased or groups.of(name).has(at)
+  }
+
+  prove reaches([], tree.deceased, tree)
+  prove at == tree.deceased or reaches([Step.anyone], at, tree)
+}

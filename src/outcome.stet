@@ -1,7 +1,7 @@
 // Applies a table's rules in turn, and keeps what each stage decided.
 
 import ./case { Case }
-import ./fixed { Award, amounts, amounts_are_due, are_due, award, overlap }
+import ./fixed { Award, amounts, amounts_are_due, are_due, award, gives, overlap }
 import ./flow { Flow }
 import ./fraction { Common, Fraction }
 import ./plot { Plot, same_share, sum_of, total }
@@ -9,7 +9,7 @@ import ./referral { Kind, Referral }
 import ./remainder {
   Descent, branches_under, distribute, impasse, is_passed_down, is_settled, prevails,
 }
-import ./rules { Remainder, Table }
+import ./rules { FixedShare, Remainder, Table }
 
 pub data Outcome {
   // An item for each person, before any reduction.
@@ -77,7 +77,7 @@ spec fn has_rest_by(plot: Plot, asked: Common, rule: Remainder, case: Case) -> B
 }
 
 spec fn is_left_by(plot: Plot, flow: Flow, asked: Common, rule: Remainder, case: Case) -> Bool {
-  flow.scale > 0 and every at in 0..asked.numerators.size {
+  flow.is_valid() and every at in 0..asked.numerators.size {
     plot.gives(
       at,
       flow.leaves(at, starts_with(at, asked, case), branches_under(rule, case)),
@@ -131,4 +131,50 @@ proof fn rest_was_passed_down(
       is_left_by(fewest, flow, asked, rule, case)
     }
   }
+}
+
+pub proof fn fixed_share_is_never_lost(
+  plot: Plot,
+  rule: FixedShare,
+  at: Size,
+  table: Table,
+  case: Case,
+) {
+  require follows_table(plot, table, case), table.fixed_shares.has(rule)
+  require gives(rule, at, case), rule.share.numerator.value() > 0
+  claim plot.held[at].value() > 0
+
+  prove every asked: Common {
+    if are_due(asked, table.fixed_shares, case)
+        and follows_from(plot, asked, table.remainders, case) {
+      plot.held[at].value() > 0
+    }
+  } by {
+    prove asked.numerators[at].value() > 0
+    prove every remainder in table.remainders {
+      every flow: Flow {
+        if is_left_by(plot, flow, asked, remainder, case) { plot.held[at].value() > 0 }
+      }
+    } by {
+      heir_keeps_land(plot, flow, asked, remainder, at, case)
+    }
+  }
+}
+
+proof fn heir_keeps_land(
+  plot: Plot,
+  flow: Flow,
+  asked: Common,
+  rule: Remainder,
+  at: Size,
+  case: Case,
+) {
+  require is_left_by(plot, flow, asked, rule, case), case.may_inherit(at)
+  require at < asked.numerators.size, asked.numerators[at].value() > 0
+  claim plot.held[at].value() > 0
+
+  branches = branches_under(rule, case)
+  prove at != case.tree.deceased
+  prove flow.handed_on(at, branches) == 0
+  prove flow.leaves(at, starts_with(at, asked, case), branches) > 0
 }

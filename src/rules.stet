@@ -16,6 +16,10 @@ pub type Step = spouse | child | parent | sibling | descendant | ancestor | anyo
 pub data Group { path: List<Step>, having: List<Text> = [], lacking: List<Text> = [] }
   where not path.is_empty(), "needs a step in its path"
 
+pub spec fn Group.takes_anyone_with(self, facts: [Text]) -> Bool {
+  @path == [Step.anyone] and @lacking.is_empty() and every fact in @having { facts.has(fact) }
+}
+
 // A limit on the number of survivors in a group.
 pub data Condition {
   group: Text,
