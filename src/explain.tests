@@ -49,6 +49,13 @@ test "a reduction is spelled out" {
       + "proportion, and 1/2 becomes 3/7."
 }
 
+test "fixed shares that are exactly the whole aren't said to be reduced" {
+  expect told("flo", "ed <pa +flo; pa; flo; sis <pa") == [
+    "fixed_share: flo has a fixed share of 1/2 of the plot under rule F2: If there are no "
+      + "descendants, the spouses share a half.",
+  ]
+}
+
 test "someone eligible who gets nothing is told what stood in the way" {
   expect told("kid", clan) == [
     "nearer_heir: Rule R1 gives kid nothing, since al is nearer in the same branch, and inherits.",

@@ -79,3 +79,13 @@ test "every relative has reasons, which account for exactly their share" (seed: 
     expect not share.reasons.is_empty()
   }
 }
+
+test "the whole is the least one that gives everyone whole parts" (seed: u64) {
+  var rng = random.new(seed)
+  family = random_family(edit rng)
+  division = divide(random_table(edit rng), family) catch _ { return }
+
+  var common = division.whole
+  for share in division.shares { common = common.gcd(share.parts) }
+  expect "{common}" == "1"
+}

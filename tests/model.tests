@@ -4,7 +4,7 @@
 
 import random
 
-import ../landshare { Division, divide }
+import ../landshare { Division, Share, divide }
 import ../src/family { Family, Person }
 import ../src/referral { Referral }
 import ../src/rules { Condition, Exclusion, Remainder, Step, Table }
@@ -117,6 +117,19 @@ fn Model.hand_down(
   }
 }
 
+fn Model.open_remainders(self, eligible: [Text]) -> List<Remainder> {
+  @table.remainders.filter(rule => {
+    @meets(rule.when, eligible) and @group(rule.group).any(head => @has_heir(head, rule, eligible))
+  })
+}
+
+fn Model.fixed_rules_for(self, id: Str, eligible: [Text]) -> List<Text> {
+  if not eligible.has(id) { return [] }
+  @table.fixed_shares
+    .filter(rule => @meets(rule.when, eligible) and @group(rule.group).has(@person(id)))
+    .map(rule => rule.id)
+}
+
 fn Model.divide(self, eligible: [Text]) -> Text {
   var shares = Map<Text, Ratio>(), sum = Ratio {}
   for rule in @table.fixed_shares.filter(rule => @meets(rule.when, eligible)) {
@@ -136,10 +149,7 @@ fn Model.divide(self, eligible: [Text]) -> Text {
     )
   }
 
-  open = @table.remainders.filter(rule => {
-    @meets(rule.when, eligible) and @group(rule.group).any(head => @has_heir(head, rule, eligible))
-  })
-
+  open = @open_remainders(eligible)
   if open.is_empty() { return "no_heir" }
   [rule] =
     open.filter(one => open.all(other => one.rank <= other.rank)) else return "rules_conflict"
@@ -157,8 +167,41 @@ fn written(shares: [(Text, Ratio)]) -> Text {
   shares.map(((id, share)) => "{id}={share.top}/{share.bottom}").sorted().join(" ")
 }
 
+// Returns whether the conditions are met, or none if that turns on who in doubt is eligible.
+fn Model.verdict(self, when: [Condition], eligible: [Text], in_doubt: [Text]) -> Bool? {
+  // Adding those in doubt one at a time goes through every count that a condition could see.
+  tries = List.filled_by(in_doubt.size + 1, count => eligible + in_doubt[..count])
+  if tries.all(people => @meets(when, people)) { return true }
+  if when.any(condition => not tries.any(people => @meets([condition], people))) { return false }
+  none
+}
+
+// Settles all the people that it can, and returns the others, with the rules that they wait on.
+fn Model.doubts(self) -> (List<Text>, List<Text>) {
+  var eligible = List<Text>()
+  var in_doubt = @family.people.filter(person => person.survived).map(person => person.id)
+  loop {
+    var awaited = Set<Text>()
+    before = copy in_doubt
+    for id in before {
+      threats = @table.exclusions.filter(rule => {
+        @covers(rule, @person(id)) and @verdict(rule.when, eligible, in_doubt) != false
+      })
+
+      is_excluded = threats.any(rule => @verdict(rule.when, eligible, in_doubt) == true)
+      if threats.is_empty() { eligible.push(id) }
+      if threats.is_empty() or is_excluded { in_doubt.retain(other => other != id) }
+      awaited.extend(threats.map(rule => rule.id))
+    }
+
+    if in_doubt == before { return (in_doubt.sorted(), awaited.keys().sorted()) }
+  }
+}
+
 // Each of the rules that are blamed has to count someone whom one of them could exclude.
 fn Model.expect_deadlock(self, referral: Referral) {
+  expect (referral.people.sorted(), referral.rules) == @doubts()
+
   blamed = @table.exclusions.filter(rule => referral.rules.has(rule.id))
   for rule in blamed {
     expect rule.when.any(condition => {
@@ -166,6 +209,63 @@ fn Model.expect_deadlock(self, referral: Referral) {
         and @group(condition.group).any(person => blamed.any(other => @covers(other, person)))
     })
   }
+}
+
+// Checks the rules and people that a referral names, once the exclusions are settled.
+fn Model.expect_blame(self, referral: Referral, eligible: [Text]) {
+  open = @open_remainders(eligible)
+  with_two = eligible.filter(id => @fixed_rules_for(id, eligible).size > 1)
+  blamed: List<Text> = if not with_two.is_empty() {
+    expect referral.people.size == 1 and with_two.has(referral.people[0])
+    @fixed_rules_for(referral.people[0], eligible)
+  } else if open.is_empty() {
+    @table.remainders.map(rule => rule.id)
+  } else {
+    open.filter(one => open.all(other => one.rank <= other.rank)).map(rule => rule.id)
+  }
+
+  expect referral.rules == blamed.sorted()
+  expect referral.rules.all(id => referral.message.contains(id))
+}
+
+// Checks that what each reason says is so, and that it names the right rule.
+fn Model.expect_reasons(self, share: Share, division: Division, eligible: [Text]) {
+  person = @person(share.id)
+  open = @open_remainders(eligible).sorted_by(rule => rule.rank).map(rule => rule.id)
+  takers = division.shares.filter(other => other.reasons.any(reason => reason.kind is :remainder))
+  for reason in share.reasons {
+    id = reason.rule else ""
+
+    // A reduction follows the reason that names the rule and the person.
+    if reason.kind is not :reduced {
+      expect reason.text.contains(id) and reason.text.contains(share.name)
+    }
+
+    expect match reason.kind {
+      :did_not_survive => not person.survived
+      :excluded => person.survived and not eligible.has(share.id)
+      :fixed_share => @fixed_rules_for(share.id, eligible).has(id)
+      :reduced => @fixed_rules_for(share.id, eligible).has(id) and takers.is_empty()
+      :remainder => open[0] == id and eligible.has(share.id)
+      :passed_down => open[0] == id and not eligible.has(share.id)
+      :condition_unmet => not @meets(@conditions_of(id), eligible)
+      :nothing_left => open.has(id) and takers.is_empty()
+      :outranked => open[1..].has(id) and reason.text.contains("rule {open[0]} ranks before")
+      :nearer_heir => open[0] == id and takers.any(heir => {
+        @leads(:descendant, @person(heir.id), person)
+          and reason.text.contains("{heir.name} is nearer")
+      })
+      :no_rule => share.reasons.size == 1
+    }
+
+    expect (share.standing is :no_share)
+      == (reason.kind is :condition_unmet | :nothing_left | :outranked | :nearer_heir | :no_rule)
+  }
+}
+
+fn Model.conditions_of(self, id: Str) -> List<Condition> {
+  @table.fixed_shares.filter(rule => rule.id == id).flat_map(rule => rule.when)
+    + @table.remainders.filter(rule => rule.id == id).flat_map(rule => rule.when)
 }
 
 fn Model.expect_division(self, division: Division) {
@@ -186,6 +286,7 @@ fn Model.expect_division(self, division: Division) {
       share.reasons.filter(reason => reason.kind is :excluded).filter_map(reason => reason.rule)
     expect told == bars.map(rule => rule.id)
     expect (share.standing is :excluded) == not bars.is_empty()
+    @expect_reasons(share, division, outcomes[0])
 
     // Nobody whom a rule names is told that there's no rule for them.
     if share.reasons[0].kind is :no_rule {
@@ -208,6 +309,7 @@ fn compare(seed: Int) -> List<Text> {
 
     outcomes = model.consistent_outcomes()
     expect outcomes.size == 1 and model.divide(outcomes[0]) == referral.kind.name
+    model.expect_blame(referral, outcomes[0])
     return [referral.kind.name]
   }
 
