@@ -81,3 +81,17 @@ test "a condition that isn't met is given with the family's own count" {
     },
   ]
 }
+
+test "a share that's for each member isn't said to be split" {
+  expect told("pa", "ed <pa <ma; pa; ma; al <ed") == [
+    "fixed_share: pa has a fixed share of 1/6 of the plot under rule F3: Each parent takes a sixth.",
+  ]
+}
+
+test "a nearer heir isn't blamed if the rule wouldn't pass down anyway" {
+  var table = rules.read(valley)
+  table.remainders[0].passes_down = false
+  case = Case.new(table, tree_of("ed; al <ed; kid <al"))
+  expect explain(table, case, work_out(table, case))[2]
+    == [Reason { kind: :no_rule, text: "No rule in the table gives kid a share." }]
+}

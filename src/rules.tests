@@ -50,6 +50,11 @@ test "a table that doesn't make sense is refused" {
       "",
       `The group "renouncers" uses the fact "renounced", which the table doesn't list.`,
     ),
+    (
+      `"having": ["renounced"]`,
+      `"lacking": ["minor"]`,
+      `The group "renouncers" uses the fact "minor", which the table doesn't list.`,
+    ),
   )
 
   expect refusal(valid.replace(before, after)) == message
