@@ -66,6 +66,8 @@ pub fn explain(table: Table, case: Case, outcome: Outcome) -> List<List<Reason>>
 fn all_reasons(at: Size, about_land: [Reason], table: Table, case: Case) -> List<Reason> {
   proved require case.is_under(table), every reason in about_land { reason.kind is not :excluded }
   claim name_exclusions(result, at, table, case)
+  claim not result.is_empty()
+  claim if case.tree.survived(at) and not case.is_eligible[at] { result[0].kind is :excluded }
 
   own = why_ineligible(at, table, case) + about_land
   if own.is_empty() { [why_no_rule(at, case)] } else { own }

@@ -211,7 +211,12 @@ pub fn forebears(is_marked: [Bool], tree: Tree) -> List<Size?> {
     invariant every parent in 0..at { is_handed_on(parent, found, is_marked, tree) }
 
     forebear = (found[at] else if is_marked[at] { at } else { none }) else continue
-    for child in member.children {
+    spec before = found
+    for done, child in member.children {
+      invariant found.size == before.size
+      invariant every i, own in before { own is none or found[i] is not none }
+      invariant every i in member.children[..done] { i == tree.deceased or found[i] is not none }
+
       if child != tree.deceased and found[child] is none { found[child] = forebear }
     }
   }
