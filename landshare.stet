@@ -62,10 +62,7 @@ pub fn divide(table: Table, family: Family) -> Division fails Referral {
     if fails referral { has_grounds(referral.kind, table, case) }
   }
 
-  case = case_of(table, family)
-  division = divide_case(table, case)
-  proof members_are_the_family(division, case.tree, family)
-  division
+  divide_case(table, case_of(table, family))
 }
 
 fn case_of(table: Table, family: Family) -> Case {
@@ -125,9 +122,7 @@ fn of_relatives(take shares: List<Share>, deceased: Size) -> List<Share> {
   claim every at, share in all { at == deceased or result.has(share) }
 
   _ = shares.remove(deceased)
-  prove shares.all_distinct(share => share.id)
   shares.sort_by(share => share.id[..])
-  prove shares.all_distinct(share => share.id)
   shares
 }
 
@@ -303,9 +298,4 @@ proof fn parts_are_the_plot(shares: [Share], held: [Nat]) {
   if held.size > 0 {
     parts_are_the_plot(shares[..held.size - 1], held[..held.size - 1])
   }
-}
-
-proof fn members_are_the_family(division: Division, tree: Tree, family: Family) {
-  require division.lists_members(tree), tree.is_of(family.deceased, family.people)
-  claim division.lists_once(family)
 }

@@ -141,9 +141,6 @@ fn places_by_id(people: [Person]) -> Map<Text, Size> {
 
   var places = Map<Text, Size>()
   for at, person in people {
-    invariant every i in 0..at { places.get(people[i].id) == i }
-    invariant every id, i in places { i < at and people[i].id == id }
-
     if places.has(person.id) {
       fail invalid([person.id], "Two people have the id \"{person.id}\".")
     }
@@ -278,7 +275,6 @@ fn turned_around(links: [List<Size>]) -> List<List<Size>> {
 
   var backs = List.filled(links.size, List<Size>())
   for from, own in links {
-    invariant backs.size == links.size
     invariant every back in backs {
       back.all_distinct(i => i) and every i in back { i < from }
     }

@@ -90,7 +90,6 @@ fn all_offers(rules: [FixedShare], case: Case) -> List<List<Award>> {
 
   var offers = List.filled(case.tree.size(), List<Award>())
   for index, rule in rules {
-    invariant offers.size == case.tree.size()
     invariant every at, own in offers { are_offers_to(at, own, index, rules, case) }
 
     takers = case.eligible_in(rule.group)

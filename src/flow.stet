@@ -68,11 +68,6 @@ spec fn Flow.plus(self, giver: Int, portion: Int) -> Flow {
 pub proof fn nothing_has_moved(plot: Plot, branches: [List<Size>]) {
   require plot.held.size == branches.size
   claim no_flow(branches.size).leads(plot, plot, branches)
-
-  flow = no_flow(branches.size)
-  prove every at in 0..branches.size { flow.received(at, branches) == 0 } by {
-    sum_bounds(range_list(0, branches.size), giver => flow.sent(giver, at, branches), 0, 0)
-  }
 }
 
 pub proof fn split_is_recorded(
@@ -91,7 +86,6 @@ pub proof fn split_is_recorded(
   factor = cuts_for(before.held[giver].value(), branches[giver].size)
   portion = portion_of(before.held[giver].value(), branches[giver].size)
   next = flow.scaled(factor).plus(giver, portion)
-  prove portion * branches[giver].size == before.held[giver].value() * factor
   prove every at, parts in start.held {
     after.held[at].value() == next.leaves(at, parts.value(), branches)
   } by {

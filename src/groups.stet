@@ -142,8 +142,9 @@ fn after_path(path: [Step], tree: Tree) -> List<Bool> {
 
   var is_reached = List.filled_by(tree.size(), at => at == tree.deceased)
   for done, step in path {
+    // The flags mark those whom the steps so far lead to.
     invariant is_reached.size == tree.size()
-    invariant every at, found in is_reached { found == reaches(path[..done], at, tree) }
+      and every at, found in is_reached { found == reaches(path[..done], at, tree) }
 
     is_reached = after_step(step, is_reached, tree)
     is_reached[tree.deceased] = false
@@ -203,7 +204,6 @@ pub fn forebears(is_marked: [Bool], tree: Tree) -> List<Size?> {
 
   var found = List<Size?>.filled(tree.size(), none)
   for at, member in tree.members {
-    invariant found.size == tree.size()
     invariant every i, own in found {
       if own is not none { is_forebear(own, i, is_marked, tree) }
     }
@@ -211,10 +211,7 @@ pub fn forebears(is_marked: [Bool], tree: Tree) -> List<Size?> {
     invariant every parent in 0..at { is_handed_on(parent, found, is_marked, tree) }
 
     forebear = (found[at] else if is_marked[at] { at } else { none }) else continue
-    spec before = found
     for done, child in member.children {
-      invariant found.size == before.size
-      invariant every i, own in before { own is none or found[i] is not none }
       invariant every i in member.children[..done] { i == tree.deceased or found[i] is not none }
 
       if child != tree.deceased and found[child] is none { found[child] = forebear }
@@ -253,7 +250,6 @@ fn ancestors(is_start: [Bool], tree: Tree) -> List<Bool> {
 
   var found = List.filled(tree.size(), false)
   for at, member in reverse tree.members {
-    invariant found.size == tree.size()
     invariant every i in at..found.size { found[i] == is_next(:ancestor, is_start, i, tree) }
 
     found[at] =
@@ -288,7 +284,4 @@ pub proof fn anyone_is_found(at: Size, name: Str, groups: Groups, table: Table, 
       and group.takes_anyone_with(tree.members[at].person.facts) {
     at == tree.deceased or groups.of(name).has(at)
   }
-
-  prove reaches([], tree.deceased, tree)
-  prove at == tree.deceased or reaches([Step.anyone], at, tree)
 }

@@ -4,7 +4,7 @@ import ./case { Case }
 import ./fixed { Award, amounts, amounts_are_due, are_due, award, gives, overlap }
 import ./flow { Flow }
 import ./fraction { Common, Fraction }
-import ./plot { Plot, same_share, sum_of, total }
+import ./plot { Plot, sum_of, total }
 import ./referral { Kind, Referral }
 import ./remainder {
   Descent, branches_under, distribute, impasse, is_passed_down, is_settled, prevails,
@@ -106,11 +106,6 @@ pub spec fn has_grounds(kind: Kind, table: Table, case: Case) -> Bool {
 proof fn shares_were_reduced(asked: Common, plot: Plot, fewest: Plot) {
   require is_in_proportion(plot, asked), fewest.has_shares_of(plot)
   claim is_in_proportion(fewest, asked)
-
-  sum = total(asked.numerators)
-  prove every at, parts in asked.numerators { fewest.gives(at, parts.value(), sum) } by {
-    same_share(fewest, plot, at, parts.value(), sum)
-  }
 }
 
 proof fn rest_was_passed_down(
@@ -174,7 +169,5 @@ proof fn heir_keeps_land(
   claim plot.held[at].value() > 0
 
   branches = branches_under(rule, case)
-  prove at != case.tree.deceased
   prove flow.handed_on(at, branches) == 0
-  prove flow.leaves(at, starts_with(at, asked, case), branches) > 0
 }

@@ -177,26 +177,6 @@ pub spec fn Plot.has_shares_of(self, other: Plot) -> Bool {
     and every at, parts in other.held { @gives(at, parts.value(), other.whole.value()) }
 }
 
-pub proof fn same_share(one: Plot, other: Plot, holder: Int, parts: Int, whole: Int) {
-  require one.has_shares_of(other), other.gives(holder, parts, whole)
-  claim one.gives(holder, parts, whole)
-
-  same_ratio(
-    one.held[holder].value(),
-    one.whole.value(),
-    other.held[holder].value(),
-    other.whole.value(),
-    parts,
-    whole,
-  )
-}
-
-// If a/b is c/d, and c/d is e/f, then a/b is e/f.
-proof fn same_ratio(a: Int, b: Int, c: Int, d: Int, e: Int, f: Int) {
-  require d > 0, a * d == c * b, c * f == e * d
-  claim a * f == e * b
-}
-
 proof fn total_scales(small: [Nat], large: [Nat], factor: Int) {
   require small.size == large.size
   require every at, amount in small { large[at].value() == amount.value() * factor }
