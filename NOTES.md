@@ -13,10 +13,11 @@ SPEC.md leaves these open. Each has the answer that the library gives today.
 1. The shares add up to exactly the whole plot, with nothing rounded away.
 2. Nobody who died first, or whom a rule excludes, gets any land.
 3. The answer is the same whatever order the relatives were entered in.
-4. Every relative gets an explanation, and anyone excluded is told which rule did it.
+4. Every relative is listed once and gets an explanation, and anyone excluded is told which rule did it.
 5. Fixed shares that exceed the whole are all reduced in the same proportion, and otherwise they're given in full.
 6. The branches of a family that have an heir get equal parts, however many people are in each.
 7. If the rules conflict or leave land without an heir, nothing is divided, and the clerk is told why.
+8. Whether someone survived is never guessed, in Stet or in Go.
 
 ## Other rules
 - A family goes back to the clerk if two people share an id, an id is blank, a link names nobody, someone is their own ancestor or spouse, or the deceased is missing or entered as a survivor.

@@ -51,6 +51,7 @@ pub fn divide(table: Table, family: Family) -> Division fails Referral {
     every share in result.shares { share.has_land_only_as_heir() and share.is_explained() }
   }
 
+  // These speak of the case, which the claim on `case_of` ties to the table and the family.
   claim if succeeds { result.follows_exclusions(table, case_of(table, family)) }
   claim if succeeds { result.has_due_amounts(table, case_of(table, family)) }
   claim if case_of(table, family) returns case {
