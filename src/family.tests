@@ -27,6 +27,21 @@ test "namesakes are told apart by their ids" {
   expect Tree.new("ed", family.people).labels([0, 1, 2, 3]) == "ed (ed), bo, ed (cy) and di"
 }
 
+test "namesakes are told apart however each was typed" {
+  retyped = each("Jose\u{301} Luis", "JOSÉ LUIS", "José Luis ", "José  Luis", "José\u{a0}Luis")
+  var family = family_of("ed; bo <ed")
+  family.people[0].name = "José Luis"
+  family.people[1].name = retyped
+  expect Tree.new("ed", family.people).labels([0, 1]) == "José Luis (ed) and {retyped} (bo)"
+}
+
+test "a name is told apart from an id that stands for a blank name" {
+  var family = family_of("ed; bo <ed")
+  family.people[0].name = "bo"
+  family.people[1].name = ""
+  expect Tree.new("ed", family.people).labels([0, 1]) == "bo (ed) and bo"
+}
+
 test "a tree with a mistake in its links is refused" {
   (sketch, message) = each(
     ("ed; bo <ed; bo <ed", `Two people have the id "bo".`),
