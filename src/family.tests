@@ -1,3 +1,5 @@
+import random { Rng }
+
 import ./sketch { family_of, tree_of }
 
 fn refusal(family: Family) -> Text {
@@ -40,6 +42,46 @@ test "a name is told apart from an id that stands for a blank name" {
   family.people[0].name = "bo"
   family.people[1].name = ""
   expect Tree.new("ed", family.people).labels([0, 1]) == "bo (ed) and bo"
+}
+
+// Types a name in one of the many ways that people would read as the same.
+fn retype(name: Str, edit rng: Rng) -> Text {
+  var typed = if rng.chance(0.3) { " " } else { "" }
+  for letter in name.chars {
+    ways: List<Text> = match letter {
+      'a' => ["a", "A"]
+      'é' => ["é", "É", "e\u{301}", "E\u{301}"]
+      ' ' => [" ", "  ", "\t", "\u{a0}"]
+      else => ["{letter}"]
+    }
+
+    typed += ways[rng.below(ways.size)]
+  }
+
+  if rng.chance(0.3) { typed + "\r\n" } else { typed }
+}
+
+test "a name has an id added just if someone else would be called the same" (seed: u64) {
+  var rng = random.new(seed), family = family_of("ed; ana <ed; bo <ed; cy <ed; di <ed")
+  choices = ["", "ana", "rené", "rene", "ana rené", "anarené"]
+  names = Map<Text, Text>.of(family.people, person => {
+    (person.id, "{choices[rng.below(choices.size)]}")
+  })
+
+  for edit person in family.people { person.name = retype(names[person.id], edit rng) }
+
+  called = names.map((id, name) => if name == "" { id } else { name })
+  for member in Tree.new("ed", family.people).members {
+    Person { id, name, .. } = member.person
+    expect member.label
+      == if names[id] == "" {
+        id
+      } else if called.count(other => other == names[id]) > 1 {
+        "{name} ({id})"
+      } else {
+        name
+      }
+  }
 }
 
 test "a tree with a mistake in its links is refused" {
