@@ -30,4 +30,4 @@ SPEC.md leaves these open. Each has the answer that the library gives today.
 - Every marriage that's entered counts, so leave out one that ended in divorce. A person may have any number of parents and spouses.
 - A fixed share never passes down. If its group has nobody eligible, it stays in the remainder.
 - The dead are reported as not surviving, even if an exclusion names them. With `descendants_too`, it still bars their line.
-- Explanations add a person's id to a name that someone else has too, and use the id for a blank name.
+- Explanations add a person's id to a name that someone else has too, and use the id for a blank name. Names count as the same if they differ only in case, in spacing or in how an accent was typed.

@@ -2,6 +2,7 @@
 
 import graph { Graph }
 import json { Json }
+import unicode
 
 import ./lists { add_at }
 import ./referral { Referral, listed }
@@ -229,9 +230,6 @@ fn linked(people: [Person], places: Map<Text, Size>) -> List<Member> {
 
   claim if succeeds { are_linked(result) }
 
-  var namesakes = Map<Text, Int>()
-  for person in people { namesakes.increment(person.name) }
-
   var parents = List<List<Size>>(), spouses = List<List<Size>>()
   for at, person in people {
     invariant parents.size == at and spouses.size == at
@@ -250,11 +248,12 @@ fn linked(people: [Person], places: Map<Text, Size>) -> List<Member> {
     }
   }
 
+  labels = labels_of(people)
   children = turned_around(parents)
   named_as_spouse_by = turned_around(spouses)
   List.filled_by(people.size, at => Member {
     person: people[at],
-    label: label_of(people[at], is_name_shared: namesakes.get(people[at].name) != 1),
+    label: labels[at],
     parents: parents[at],
     children: children[at],
     spouses: without_repeats(spouses[at] + named_as_spouse_by[at]),
@@ -288,6 +287,18 @@ fn turned_around(links: [List<Size>]) -> List<List<Size>> {
 
   backs
 }
+
+fn labels_of(people: [Person]) -> List<Text> {
+  keys =
+    people.map(person => name_key(if person.name.is_blank() { person.id } else { person.name }))
+  var namesakes = Map<Text, Int>()
+  for key in keys { namesakes.increment(key) }
+
+  List.filled_by(people.size, at => label_of(people[at], is_name_shared: namesakes[keys[at]] > 1))
+}
+
+// Names read the same if they differ only in case, in spacing or in how an accent was typed.
+fn name_key(name: Str) -> Text { unicode.name_key(unicode.words(name).join(" ")) }
 
 fn label_of(person: Person, is_name_shared: Bool) -> Text {
   if person.name.is_blank() { return person.id }
