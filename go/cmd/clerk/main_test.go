@@ -4,6 +4,7 @@ import (
 	"os"
 	"path/filepath"
 	"strings"
+	"syscall"
 	"testing"
 )
 
@@ -57,5 +58,25 @@ func TestNothingInAFamilyIsGuessedOrSkipped(t *testing.T) {
 		if want := "Back to the clerk (invalid_family): The family can't be read: " + c.want + "\n"; code != 1 || output.String() != want {
 			t.Errorf("%s: exited with %d, and printed\n%s", name, code, &output)
 		}
+	}
+}
+
+// A fullDisk takes this many more bytes.
+type fullDisk struct{ room int }
+
+func (d *fullDisk) Write(data []byte) (int, error) {
+	written := min(d.room, len(data))
+	d.room -= written
+	if written < len(data) {
+		return written, syscall.ENOSPC
+	}
+	return written, nil
+}
+
+func TestFullDiskIsReported(t *testing.T) {
+	var complaint strings.Builder
+	code := run([]string{samples + "valley.json", samples + "family.json"}, &fullDisk{}, &complaint)
+	if code != 2 || complaint.String() != "clerk: no space left on device\n" {
+		t.Errorf("exited with %d, and said %q", code, &complaint)
 	}
 }
