@@ -1,6 +1,7 @@
 package main
 
 import (
+	"io"
 	"os"
 	"path/filepath"
 	"strings"
@@ -78,5 +79,25 @@ func TestFullDiskIsReported(t *testing.T) {
 	code := run([]string{samples + "valley.json", samples + "family.json"}, &fullDisk{}, &complaint)
 	if code != 2 || complaint.String() != "clerk: no space left on device\n" {
 		t.Errorf("exited with %d, and said %q", code, &complaint)
+	}
+}
+
+func TestAnswerIsWrittenWholeOrReportedLost(t *testing.T) {
+	for family, usualCode := range map[string]int{"family.json": 0, "widow.json": 1} {
+		args := []string{samples + "valley.json", samples + family}
+		var whole strings.Builder
+		run(args, &whole, io.Discard)
+
+		for room := range whole.Len() + 1 {
+			wantCode, wantComplaint := usualCode, ""
+			if room < whole.Len() {
+				wantCode, wantComplaint = 2, "clerk: no space left on device\n"
+			}
+			var complaint strings.Builder
+			if code := run(args, &fullDisk{room}, &complaint); code != wantCode || complaint.String() != wantComplaint {
+				t.Errorf("%s, with room for %d of %d bytes: exited with %d, and said %q", family, room, whole.Len(), code, &complaint)
+				break
+			}
+		}
 	}
 }
