@@ -24,28 +24,41 @@ func run(args []string, stdout, stderr io.Writer) int {
 		return 2
 	}
 
+	var lines []string
+	code := 0
 	division, err := divideFiles(args[0], args[1])
 	var referral *landshare.Referral
 	switch {
 	case errors.As(err, &referral):
-		fmt.Fprintf(stdout, "Back to the clerk (%s): %s\n", referral.Kind, referral.Message)
-		return 1
+		lines, code = []string{fmt.Sprintf("Back to the clerk (%s): %s", referral.Kind, referral.Message)}, 1
 	case err != nil:
 		fmt.Fprintln(stderr, "clerk:", err)
 		return 2
+	default:
+		lines = describe(division)
 	}
 
-	for _, share := range division.Shares {
-		if share.Standing == landshare.Inherits {
-			fmt.Fprintf(stdout, "%s: %s (%v of %v parts)\n", share.Name, share.Fraction.RatString(), share.Parts, division.Whole)
-		} else {
-			fmt.Fprintf(stdout, "%s: nothing\n", share.Name)
-		}
-		for _, reason := range share.Reasons {
-			fmt.Fprintf(stdout, "  %s\n", reason.Text)
+	for _, line := range lines {
+		if _, err := fmt.Fprintln(stdout, line); err != nil {
+			fmt.Fprintln(stderr, "clerk:", err)
+			return 2
 		}
 	}
-	return 0
+	return code
+}
+
+func describe(division *landshare.Division) (lines []string) {
+	for _, share := range division.Shares {
+		amount := "nothing"
+		if share.Standing == landshare.Inherits {
+			amount = fmt.Sprintf("%s (%v of %v parts)", share.Fraction.RatString(), share.Parts, division.Whole)
+		}
+		lines = append(lines, share.Name+": "+amount)
+		for _, reason := range share.Reasons {
+			lines = append(lines, "  "+reason.Text)
+		}
+	}
+	return lines
 }
 
 func divideFiles(tablePath, familyPath string) (*landshare.Division, error) {
