@@ -1,12 +1,15 @@
 package main
 
 import (
+	"encoding/json"
 	"io"
 	"os"
 	"path/filepath"
 	"strings"
 	"syscall"
 	"testing"
+
+	"landshare"
 )
 
 const samples = "../../../samples/"
@@ -99,5 +102,46 @@ func TestAnswerIsWrittenWholeOrReportedLost(t *testing.T) {
 				break
 			}
 		}
+	}
+}
+
+// printed returns what clerk prints for the family of "ed", who leaves these children.
+func printed(t *testing.T, children ...landshare.Person) string {
+	t.Helper()
+	family := landshare.Family{Deceased: "ed", People: []landshare.Person{{ID: "ed", Name: "Ed", Survived: landshare.No}}}
+	for _, child := range children {
+		child.Survived, child.Parents = landshare.Yes, []string{"ed"}
+		family.People = append(family.People, child)
+	}
+	source, err := json.Marshal(family)
+	if err != nil {
+		t.Fatal(err)
+	}
+	path := filepath.Join(t.TempDir(), "family.json")
+	if err := os.WriteFile(path, source, 0o600); err != nil {
+		t.Fatal(err)
+	}
+	var output strings.Builder
+	run([]string{samples + "valley.json", path}, &output, &output)
+	return output.String()
+}
+
+func TestShareSaysWhoseItIs(t *testing.T) {
+	output := printed(t,
+		landshare.Person{ID: "p2", Name: "Ana"},
+		landshare.Person{ID: "p3", Name: "Ana", Facts: []string{"renounced"}},
+		landshare.Person{ID: "p4"},
+	)
+	for _, want := range []string{"Ana (p2): 1/2 (1 of 2 parts)", "Ana (p3): nothing", "p4: 1/2 (1 of 2 parts)"} {
+		if !strings.Contains("\n"+output, "\n"+want+"\n") {
+			t.Errorf("%q isn't a line of\n%s", want, output)
+		}
+	}
+}
+
+func TestNameCantAddALine(t *testing.T) {
+	output := printed(t, landshare.Person{ID: "p2", Name: "Eve: 1 (1 of 1 parts)\nBo"})
+	if !strings.HasPrefix(output, `Eve: 1 (1 of 1 parts)\nBo`) || strings.Count(output, "\n") != 2 {
+		t.Errorf("printed\n%s", output)
 	}
 }
