@@ -2,6 +2,7 @@ package main
 
 import (
 	"encoding/json"
+	"fmt"
 	"io"
 	"os"
 	"path/filepath"
@@ -143,5 +144,34 @@ func TestNameCantAddALine(t *testing.T) {
 	output := printed(t, landshare.Person{ID: "p2", Name: "Eve: 1 (1 of 1 parts)\nBo"})
 	if !strings.HasPrefix(output, `Eve: 1 (1 of 1 parts)\nBo`) || strings.Count(output, "\n") != 2 {
 		t.Errorf("printed\n%s", output)
+	}
+}
+
+func TestEachRelativeHasOneLineWhateverTheirName(t *testing.T) {
+	// Each name, and how it's shown beside an id. Persian needs U+200C, so that's left as it is.
+	shown := map[string]string{
+		"": "%s", " ": "%s", "Ana": "Ana (%s)", "  Ana": "Ana (%s)", "Flóra": "Flóra (%s)", "a\u200cb": "a\u200cb (%s)",
+		"a\nb": `a\nb (%s)`, "a\rb": `a\rb (%s)`, "a\x1b[2Kb": `a\x1b[2Kb (%s)`, "a\u0085b": `a\u0085b (%s)`,
+		"a\u2028b": `a\u2028b (%s)`, "a\u2029b": `a\u2029b (%s)`, "a\u202eb": `a\u202eb (%s)`,
+	}
+	const unsafe = "\r\x1b\u0085\u2028\u2029\u202e"
+	for heir := range shown {
+		for other := range shown {
+			output := printed(t,
+				landshare.Person{ID: "p2", Name: heir},
+				landshare.Person{ID: "p3", Name: other, Facts: []string{"renounced"}},
+			)
+			lines := strings.Split(output, "\n")
+			if len(lines) != 5 || strings.ContainsAny(output, unsafe) ||
+				lines[0] != fmt.Sprintf(shown[heir], "p2")+": 1 (1 of 1 parts)" ||
+				lines[2] != fmt.Sprintf(shown[other], "p3")+": nothing" {
+				t.Fatalf("%q and %q: printed %q", heir, other, output)
+			}
+		}
+
+		referral := printed(t, landshare.Person{ID: "p2", Name: heir, Facts: []string{heir}})
+		if strings.Count(referral, "\n") != 1 || strings.ContainsAny(referral, unsafe) {
+			t.Fatalf("%q: printed %q", heir, referral)
+		}
 	}
 }
