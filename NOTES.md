@@ -31,3 +31,4 @@ SPEC.md leaves these open. Each has the answer that the library gives today.
 - A fixed share never passes down. If its group has nobody eligible, it stays in the remainder.
 - The dead are reported as not surviving, even if an exclusion names them. With `descendants_too`, it still bars their line.
 - Explanations add a person's id to a name that someone else has too, and use the id for a blank name. Names count as the same if they differ only in case, in spacing or in how an accent was typed.
+- `clerk` prints a line break or other control character in what was entered as an escape, such as `\n`. It exits with 1 for a referral, and with 2 for other trouble, such as an answer that it can't write in full.

@@ -10,6 +10,9 @@ import (
 	"fmt"
 	"io"
 	"os"
+	"strconv"
+	"strings"
+	"unicode"
 
 	"landshare"
 )
@@ -39,7 +42,7 @@ func run(args []string, stdout, stderr io.Writer) int {
 	}
 
 	for _, line := range lines {
-		if _, err := fmt.Fprintln(stdout, line); err != nil {
+		if _, err := fmt.Fprintln(stdout, escaped(line)); err != nil {
 			fmt.Fprintln(stderr, "clerk:", err)
 			return 2
 		}
@@ -53,12 +56,34 @@ func describe(division *landshare.Division) (lines []string) {
 		if share.Standing == landshare.Inherits {
 			amount = fmt.Sprintf("%s (%v of %v parts)", share.Fraction.RatString(), share.Parts, division.Whole)
 		}
-		lines = append(lines, share.Name+": "+amount)
+		lines = append(lines, owner(share)+": "+amount)
 		for _, reason := range share.Reasons {
 			lines = append(lines, "  "+reason.Text)
 		}
 	}
 	return lines
+}
+
+// owner always gives the ID, since a name may be shared or blank.
+func owner(share landshare.Share) string {
+	name := strings.TrimSpace(share.Name)
+	if name == "" {
+		return share.ID
+	}
+	return fmt.Sprintf("%s (%s)", name, share.ID)
+}
+
+// escaped spells out the characters by which a name could add a line, or change how one reads.
+func escaped(line string) string {
+	var safe strings.Builder
+	for _, char := range line {
+		if unicode.In(char, unicode.Cc, unicode.Zl, unicode.Zp, unicode.Bidi_Control) {
+			safe.WriteString(strings.Trim(strconv.QuoteRune(char), "'"))
+		} else {
+			safe.WriteRune(char)
+		}
+	}
+	return safe.String()
 }
 
 func divideFiles(tablePath, familyPath string) (*landshare.Division, error) {

@@ -21,9 +21,9 @@ func TestSamples(t *testing.T) {
 		code          int
 		want          string
 	}{
-		{"valley.json", "family.json", 0, "Goran: 7/32 (7 of 32 parts)\n  Goran receives 7/32 of the plot"},
-		{"valley.json", "family.json", 0, "Ivo: nothing\n  Ivo is excluded, as a descendant of Emil, by rule E2"},
-		{"hill.json", "family.json", 0, "Ivo: 2/9 (2 of 9 parts)\n"},
+		{"valley.json", "family.json", 0, "Goran (p7): 7/32 (7 of 32 parts)\n  Goran receives 7/32 of the plot"},
+		{"valley.json", "family.json", 0, "Ivo (p9): nothing\n  Ivo is excluded, as a descendant of Emil, by rule E2"},
+		{"hill.json", "family.json", 0, "Ivo (p9): 2/9 (2 of 9 parts)\n"},
 		{"valley.json", "widow.json", 1, "Back to the clerk (no_heir): No heir is found for 1/2 of the plot."},
 		{"family.json", "family.json", 1, "Back to the clerk (invalid_table): "},
 		{"valley.json", "valley.json", 1, "Back to the clerk (invalid_family): The family can't be read: "},
