@@ -2,6 +2,7 @@ import ./src/sketch { family_of }
 
 const valley: [u8] = embed "samples/valley.json"
 const hill: [u8] = embed "samples/hill.json"
+const sample_family: [u8] = embed "samples/family.json"
 
 fn summary(source: [u8], sketch: Str) -> Text {
   division = divide(rules.read(source), family_of(sketch))
@@ -56,6 +57,12 @@ test "a case and its answer travel as JSON" {
       + `"parts":"1","reasons":[{"kind":"remainder","text":"Al receives the whole plot, which is all of `
       + `the remainder, under rule R1: The remainder goes to the children's branches equally.",`
       + `"rule":"R1","gives":"1"}]}]}}`
+}
+
+// This also gives real input for `stet test --thorough` to damage.
+test "the sample family is read and divided under each table" {
+  (source, whole) = each((valley, 32), (hill, 9))
+  expect divide_json(source, sample_family).starts_with(`{"division":{"whole":"` + "{whole}\",")
 }
 
 test "what can't be read comes back as a referral" {
