@@ -42,7 +42,11 @@ pub data Member {
 }
 
 // Everyone comes after their parents, so one pass over `members` goes down all the branches.
-pub type Tree { pub readonly members: List<Member>, pub readonly deceased: Size }
+pub type Tree {
+  pub readonly members: List<Member>,
+  pub readonly deceased: Size,
+  places: Map<Text, Size>,
+}
   where deceased < members.size and not members[deceased].person.survived,
     every at, member in members {
       every child in member.children { at < child < members.size }
@@ -64,6 +68,8 @@ spec fn are_linked(members: [Member]) -> Bool {
 }
 
 pub fn Tree.size(self) -> Size { @members.size }
+
+pub fn Tree.place_of(self, id: Str) -> Size? { @places.get(id) }
 
 pub fn Tree.ids(self, places: [Size]) -> List<Text> { places.map(at => @members[at].person.id) }
 
@@ -122,12 +128,12 @@ pub fn Tree.new(deceased_id: Str, people: [Person]) -> Tree fails Referral {
     fail invalid([deceased_id], "The deceased, \"{deceased_id}\", is entered as a survivor.")
   }
 
-  tree = Tree { members: linked(ordered, places), deceased }
+  tree = Tree { members: linked(ordered, places), deceased, places }
   tree.check_all_related()
   tree
 }
 
-fn invalid(take people: List<Text>, take message: Text) -> Referral {
+pub fn invalid(take people: List<Text>, take message: Text) -> Referral {
   Referral { kind: :invalid_family, message, people }
 }
 

@@ -4,6 +4,7 @@ import ./case { Case }
 import ./family { Family, Person, Tree }
 import ./fraction { Fraction }
 import ./rules { Condition, Exclusion, Group, Table }
+import ./since { Event }
 
 // Reads entries such as "ann; bo +ann <ed <flo !dead #renounced". After the id, `+` names a spouse,
 // `<` a parent and `#` a fact. The first entry is the deceased.
@@ -27,6 +28,22 @@ fn person_of(entry: Str) -> Person {
 
 fn marked(words: [Str], mark: Str) -> List<Text> {
   words.filter_map(word => word.strip_prefix(mark)).map(word => "{word}")
+}
+
+// Reads entries such as "born cy; died bo ann#renounced", where ann has a fact at bo's death.
+pub fn events_of(sketch: Str) -> List<Event> {
+  sketch.split(';').filter(entry => not entry.is_blank()).map(entry => event_of(entry))
+}
+
+fn event_of(entry: Str) -> Event {
+  words = entry.words().list()
+  var event = if words[0] == "born" { Event { born: words[1] } } else { Event { died: words[1] } }
+  for word in words[2..] {
+    (id, fact) = word.cut('#')
+    event.facts.get_or_insert(id, []).push(fact else panic("the test wrote a fact"))
+  }
+
+  event
 }
 
 pub fn tree_of(sketch: Str) -> Tree {

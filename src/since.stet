@@ -1,0 +1,83 @@
+// The births and deaths that came after the deceased's death.
+
+import ./family { Tree, invalid }
+import ./referral { Referral }
+import ./rules { Table }
+
+// One birth or one death, by id. A death's `facts` are by person, and concern its estate alone.
+pub data Event { born: Text? = none, died: Text? = none, facts: Map<Text, List<Text>> = Map() }
+
+// Refuses a list that can't have happened. That includes a slip at a death which leaves no estate.
+pub fn check_events(since: [Event], tree: Tree, table: Table) fails Referral {
+  var born_at = Map<Size, Size>(), dead = Set<Size>()
+  for index, event in since {
+    at = subject_of(event, index, tree)
+    if not tree.members[at].person.survived {
+      fail refusal(at, "is listed in \"since\", but isn't entered as a survivor", tree)
+    }
+
+    if event.died is not none {
+      if not dead.add(at) { fail refusal(at, "dies twice", tree) }
+      check_facts_at_death(at, event.facts, tree, table)
+      continue
+    }
+
+    if born_at.has(at) { fail refusal(at, "is born twice", tree) }
+    if dead.has(at) { fail refusal(at, "dies before being born", tree) }
+    if not event.facts.is_empty() {
+      fail refusal(at, "is born with facts, which only a death may have", tree)
+    }
+
+    born_at[at] = index
+  }
+
+  check_children_come_later(born_at, tree)
+}
+
+fn refusal(at: Size, problem: Str, tree: Tree) -> Referral {
+  invalid(tree.ids([at]), "{tree.labels([at])} {problem}.")
+}
+
+// Returns the place of the person who is born or dies.
+fn subject_of(event: Event, index: Size, tree: Tree) -> Size {
+  if event.born is some(born) and event.died is some(died) {
+    fail invalid(
+      if born == died { [born] } else { [born, died] },
+      "Entry {index + 1} of \"since\" is both the birth of \"{born}\" and the death of \"{died}\".",
+    )
+  }
+
+  id = (event.born else event.died)
+    else fail invalid([], "Entry {index + 1} of \"since\" is neither a birth nor a death.")
+  find(id, tree)
+}
+
+fn find(id: Str, tree: Tree) -> Size {
+  tree.place_of(id)
+    else fail invalid([id], "The list \"since\" names \"{id}\", who isn't among the people.")
+}
+
+fn check_facts_at_death(deceased: Size, facts: Map<Text, List<Text>>, tree: Tree, table: Table) {
+  // The ids are sorted, so that the order of entry doesn't choose which slip is reported.
+  for id in facts.keys().sorted() {
+    at = find(id, tree)
+    fact = facts[id].first_where(fact => not table.facts.has(fact)) else continue
+    problem = "is entered as \"{fact}\" at the death of {tree.labels([deceased])}, and the table "
+      + "doesn't list that as a fact"
+    fail refusal(at, problem, tree)
+  }
+}
+
+// `born_at` gives, for each person whose birth is listed, its place in the list.
+fn check_children_come_later(born_at: Map<Size, Size>, tree: Tree) {
+  for parent, birth in born_at {
+    for child in tree.members[parent].children {
+      if born_at.get(child) is some(later) and later > birth { continue }
+      fail invalid(
+        tree.ids([parent, child]),
+        "The birth of {tree.labels([parent])} is listed, but that of their child "
+          + "{tree.labels([child])} isn't listed after it.",
+      )
+    }
+  }
+}
