@@ -15,7 +15,7 @@ pub type Case {
 }
   claim @is_eligible.size == @tree.members.size and @bars.size == @tree.members.size
   claim every at, member in @tree.members {
-    @is_eligible[at] == (member.person.survived and @bars[at].is_empty())
+    @is_eligible[at] == (member.is_alive() and @bars[at].is_empty())
   }
 
 pub fn Case.new(table: Table, take tree: Tree) -> Case fails Referral {

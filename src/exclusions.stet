@@ -26,7 +26,7 @@ pub fn settle(rules: [Exclusion], tree: Tree, groups: Groups) -> Verdicts fails 
 
   claim if succeeds {
     every at, member in tree.members {
-      result.is_eligible[at] == (member.person.survived and result.bars[at].is_empty())
+      result.is_eligible[at] == (member.is_alive() and result.bars[at].is_empty())
     }
   }
 
@@ -147,7 +147,7 @@ fn bars_under(rule: Exclusion, index: Size, tree: Tree, groups: Groups) -> List<
   named_above = forebears(is_named, tree)
   prove every named in groups.of(rule.group) { named < is_named.size and is_named[named] }
   List<Bar?>.filled_by(tree.size(), at => {
-    if not tree.members[at].person.survived { return none }
+    if not tree.members[at].is_alive() { return none }
     if is_named[at] { return Bar { rule: index } }
     if not rule.descendants_too or named_above[at] is none { return none }
     Bar { rule: index, forebear: named_above[at] }
@@ -156,7 +156,7 @@ fn bars_under(rule: Exclusion, index: Size, tree: Tree, groups: Groups) -> List<
 
 fn eligible_under(applies: [Bool], threats: [List<Bar>], tree: Tree) -> List<Bool> {
   List.filled_by(tree.size(), at => {
-    tree.members[at].person.survived and not threats[at].any(bar => applies[bar.rule])
+    tree.members[at].is_alive() and not threats[at].any(bar => applies[bar.rule])
   })
 }
 

@@ -11,6 +11,7 @@ import ./rules { Condition, Exclusion, Remainder, Table }
 
 pub type Kind =
   | did_not_survive
+  | not_yet_born
   | excluded
   | fixed_share
   | reduced
@@ -96,12 +97,15 @@ fn why_ineligible(at: Size, table: Table, case: Case) -> List<Reason> {
   proved require case.is_under(table)
   claim name_exclusions(result, at, table, case)
 
-  if case.tree.members[at].person.survived {
-    return case.bars[at].map(bar => why_excluded(at, bar, table, case))
+  person = name(at, case)
+  deceased = name(case.tree.deceased, case)
+  match case.tree.members[at].life {
+    :alive => case.bars[at].map(bar => why_excluded(at, bar, table, case))
+    :dead => [Reason { kind: :did_not_survive, text: "{person} did not survive {deceased}." }]
+    :unborn => [
+      Reason { kind: :not_yet_born, text: "{person} was not yet born when {deceased} died." },
+    ]
   }
-
-  text = "{name(at, case)} did not survive {name(case.tree.deceased, case)}."
-  [Reason { kind: :did_not_survive, text }]
 }
 
 fn why_excluded(at: Size, bar: Bar, table: Table, case: Case) -> Reason {

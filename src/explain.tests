@@ -1,12 +1,14 @@
 import ./outcome { work_out }
 import ./rules
-import ./sketch { tree_of }
+import ./since { tree_after }
+import ./sketch { events_of, tree_of }
 
 const valley: [u8] = embed "../samples/valley.json"
 
-fn told(id: Str, sketch: Str) -> List<Text> {
+fn told(id: Str, sketch: Str, since: Str = "") -> List<Text> {
   table = rules.read(valley)
-  case = Case.new(table, tree_of(sketch))
+  tree = tree_of(sketch)
+  case = Case.new(table, tree_after(0, events_of(since), tree.deceased, tree))
   at = case.tree.members.find_where(member => member.person.id == id)
     else panic("it's in the sketch")
   explain(table, case, work_out(table, case))[at].map(reason => "{reason.kind.name}: {reason.text}")
@@ -94,4 +96,11 @@ test "a nearer heir isn't blamed if the rule wouldn't pass down anyway" {
   case = Case.new(table, tree_of("ed; al <ed; kid <al"))
   expect explain(table, case, work_out(table, case))[2]
     == [Reason { kind: :no_rule, text: "No rule in the table gives kid a share." }]
+}
+
+test "someone not yet born counts in no condition, and isn't said to have died" {
+  sketch = "ed <pa +flo; pa; flo; kid <ed #renounced; late <ed"
+  since = "born kid; born late"
+  expect told("kid", sketch, since) == ["not_yet_born: kid was not yet born when ed died."]
+  expect told("flo", sketch, since)[0].contains("under rule F2")
 }

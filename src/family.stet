@@ -31,9 +31,15 @@ pub fn read(source: [u8]) -> Family fails Referral {
   }
 }
 
+pub type Life = unborn | alive | dead
+
 // A person with their links, which are places in the tree's `members`, in rising order.
 pub data Member {
   person: Person,
+  // How things stood at the death that the tree is about. The rules go by these two, since the
+  // entry in `person` only speaks of the first death.
+  life: Life,
+  facts: List<Text>,
   // What explanations call this person. It has their id too if the name is shared or blank.
   label: Text,
   parents: List<Size>,
@@ -41,13 +47,16 @@ pub data Member {
   spouses: List<Size>,
 }
 
-// Everyone comes after their parents, so one pass over `members` goes down all the branches.
+pub fn Member.is_alive(self) -> Bool { @life is :alive }
+
+// The family at one death. Everyone comes after their parents, so one pass over `members` goes down
+// all the branches.
 pub type Tree {
   pub readonly members: List<Member>,
   pub readonly deceased: Size,
   places: Map<Text, Size>,
 }
-  where deceased < members.size and not members[deceased].person.survived,
+  where deceased < members.size and members[deceased].life is :dead,
     every at, member in members {
       every child in member.children { at < child < members.size }
     }
@@ -88,7 +97,7 @@ pub fn Tree.marking(self, places: [Size]) -> List<Bool> {
 }
 
 pub spec fn Tree.survived(self, at: Int) -> Bool {
-  0 <= at < @members.size and @members[at].person.survived
+  0 <= at < @members.size and @members[at].is_alive()
 }
 
 // A line of descent stops at the deceased, so a parent's descendants don't include the deceased's
@@ -131,6 +140,18 @@ pub fn Tree.new(deceased_id: Str, people: [Person]) -> Tree fails Referral {
   tree = Tree { members: linked(ordered, places), deceased, places }
   tree.check_all_related()
   tree
+}
+
+// Returns the same family at another death. Everyone keeps their place.
+pub fn Tree.at_death(take self, deceased: Size, lives: [Life], facts: [List<Text>]) -> Tree {
+  Tree { members, places, .. } = take self
+  var changed = members
+  for at, edit member in changed {
+    member.life = lives[at]
+    member.facts = facts[at]
+  }
+
+  Tree { members: changed, deceased, places }
 }
 
 pub fn invalid(take people: List<Text>, take message: Text) -> Referral {
@@ -259,6 +280,8 @@ fn linked(people: [Person], places: Map<Text, Size>) -> List<Member> {
   named_as_spouse_by = turned_around(spouses)
   List.filled_by(people.size, at => Member {
     person: people[at],
+    life: if people[at].survived { :alive } else { :dead },
+    facts: people[at].facts,
     label: labels[at],
     parents: parents[at],
     children: children[at],

@@ -26,7 +26,7 @@ pub spec fn Groups.are_of(self, table: Table, tree: Tree) -> Bool {
 
 spec fn are_members(members: [Size], group: Group, tree: Tree) -> Bool {
   (every at in members { at < tree.members.size }) and every at, member in tree.members {
-    members.has(at) == (reaches(group.path, at, tree) and fits(member.person.facts, group))
+    members.has(at) == (reaches(group.path, at, tree) and fits(member.facts, group))
   }
 }
 
@@ -87,7 +87,7 @@ pub fn Groups.count(self, condition: Condition, tree: Tree, is_eligible: [Bool])
   claim result == @counted(condition, tree, is_eligible)
 
   @members(condition.group).count(at => {
-    if condition.counts_excluded { tree.members[at].person.survived } else { is_eligible[at] }
+    if condition.counts_excluded { tree.members[at].is_alive() } else { is_eligible[at] }
   })
 }
 
@@ -104,7 +104,7 @@ pub spec fn Groups.meet(self, when: [Condition], tree: Tree, is_eligible: [Bool]
 // A misspelled "renounced" would otherwise give someone land.
 fn check_facts(table: Table, tree: Tree) {
   for member in tree.members {
-    fact = member.person.facts.first_where(fact => not table.facts.has(fact)) else continue
+    fact = member.facts.first_where(fact => not table.facts.has(fact)) else continue
     fail Referral {
       kind: :invalid_family,
       message: "{member.label} is entered as \"{fact}\", which the table doesn't list as a fact.",
@@ -122,10 +122,10 @@ fn members_of(group: Group, tree: Tree) -> List<Size> {
   for at, member in tree.members {
     invariant every i in members { i < at }
     invariant every i in 0..at {
-      members.has(i) == (is_reached[i] and fits(tree.members[i].person.facts, group))
+      members.has(i) == (is_reached[i] and fits(tree.members[i].facts, group))
     }
 
-    facts = member.person.facts
+    facts = member.facts
     if is_reached[at]
         and group.having.all(fact => facts.has(fact))
         and not group.lacking.any(fact => facts.has(fact)) {
@@ -281,7 +281,7 @@ proof fn another_is_counted(children: [Size], is_start: [Bool]) {
 pub proof fn anyone_is_found(at: Size, name: Str, groups: Groups, table: Table, tree: Tree) {
   require groups.are_of(table, tree), at < tree.members.size
   claim if table.groups.get(name) is some(group)
-      and group.takes_anyone_with(tree.members[at].person.facts) {
+      and group.takes_anyone_with(tree.members[at].facts) {
     at == tree.deceased or groups.of(name).has(at)
   }
 }

@@ -1,11 +1,38 @@
 // The births and deaths that came after the deceased's death.
 
-import ./family { Tree, invalid }
+import ./family { Life, Tree, invalid }
 import ./referral { Referral }
 import ./rules { Table }
 
 // One birth or one death, by id. A death's `facts` are by person, and concern its estate alone.
 pub data Event { born: Text? = none, died: Text? = none, facts: Map<Text, List<Text>> = Map() }
+
+// Returns the family as it stood after the first `done` events. That's at the first death if `done`
+// is 0, and otherwise the last of those events has to be the death of the person at `deceased`.
+pub fn tree_after(done: Size, since: [Event], deceased: Size, take tree: Tree) -> Tree {
+  dead = Set.of(since[..done].filter_map(event => event.died))
+  unborn = Set.of(since[done..].filter_map(event => event.born))
+  lives = tree.members.map(member => {
+    person = member.person
+    life_of(person.survived, dead.has(person.id), unborn.has(person.id))
+  })
+
+  facts: List<List<Text>> = tree.members.map(member => {
+    if done == 0 {
+      member.person.facts
+    } else {
+      since[done - 1].facts.get(member.person.id) else []
+    }
+  })
+
+  tree.at_death(deceased, lives, facts)
+}
+
+table life_of(survived: Bool, has_died: Bool, is_born_later: Bool) -> Life {
+  true | false | false => :alive
+  true | false | true  => :unborn
+  _    | _     | _     => :dead
+}
 
 // Refuses a list that can't have happened. That includes a slip at a death which leaves no estate.
 pub fn check_events(since: [Event], tree: Tree, table: Table) fails Referral {

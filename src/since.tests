@@ -59,3 +59,21 @@ test "an entry is one birth or one death" {
 test "the order of a death's facts doesn't choose which slip is reported" {
   expect verdict(events_of("died al kid#x cy#y")) == verdict(events_of("died al cy#y kid#x"))
 }
+
+test "the list's order says who was alive at each death, and facts don't carry over" {
+  since = events_of("died al cy#renounced; born kid; died cy")
+  tree = tree_of("ed; al <ed #renounced; kid <al; bo <ed !dead; cy <bo")
+  (done, id, expected) = each(
+    (0, "ed", "al:alive#renounced bo:dead cy:alive ed:dead kid:unborn"),
+    (1, "al", "al:dead bo:dead cy:alive#renounced ed:dead kid:unborn"),
+    (3, "cy", "al:dead bo:dead cy:dead ed:dead kid:alive"),
+  )
+
+  then = tree_after(done, since, find(id, tree), tree)
+  expect then.ids([then.deceased]) == [id]
+  states = then.members.map(member => {
+    "{member.label}:{member.life.name}{member.facts.map(fact => "#{fact}").join("")}"
+  })
+
+  expect states.sorted().join(" ") == expected
+}
