@@ -1,7 +1,8 @@
-// A family under a table, once the exclusions are settled.
+// One estate: a family at a death, under a table, once the exclusions are settled.
 
 import ./exclusions { Bar, are_bars_of, covers, settle }
 import ./family { Tree }
+import ./fraction { Fraction }
 import ./groups { Groups }
 import ./referral { Referral }
 import ./rules { Condition, Exclusion, Table }
@@ -9,6 +10,9 @@ import ./rules { Condition, Exclusion, Table }
 // `is_eligible` and `bars` have an item for each person in the tree.
 pub type Case {
   pub readonly tree: Tree,
+  // How much of the plot the deceased held. It's none if the family has no later births or deaths,
+  // and then nothing says whose estate it was.
+  pub readonly held: Fraction?,
   pub readonly groups: Groups,
   pub readonly is_eligible: List<Bool>,
   pub readonly bars: List<List<Bar>>,
@@ -18,13 +22,31 @@ pub type Case {
     @is_eligible[at] == (member.is_alive() and @bars[at].is_empty())
   }
 
-pub fn Case.new(table: Table, take tree: Tree) -> Case fails Referral {
-  claim if succeeds { result.tree == tree and result.is_under(table) }
+pub fn Case.new(table: Table, take tree: Tree, take held: Fraction? = none) -> Case fails Referral {
+  claim if succeeds {
+    identical(result.tree, tree) and result.held == held and result.is_under(table)
+  }
 
   table.check()
   groups = Groups.new(table, tree)
-  verdicts = settle(table.exclusions, tree, groups)
-  Case { tree, groups, is_eligible: verdicts.is_eligible, bars: verdicts.bars }
+  verdicts = settle(table.exclusions, tree, groups) catch referral {
+    fail naming_estate(referral, tree, held)
+  }
+
+  Case { tree, held, groups, is_eligible: verdicts.is_eligible, bars: verdicts.bars }
+}
+
+pub fn naming_estate(take referral: Referral, tree: Tree, held: Fraction?) -> Referral {
+  claim result.kind == referral.kind
+
+  if held is none { return referral }
+  message = "{tree.estate_name()} can't be divided. {referral.message}"
+  Referral { ..referral, message, estate: tree.deceased_id() }
+}
+
+// Turns a fraction of this estate into one of the whole plot.
+pub fn Case.in_plot(self, share: Fraction) -> Fraction {
+  if @held is some(held) { share.times(held) } else { share }
 }
 
 pub spec fn Case.may_inherit(self, at: Int) -> Bool { @is_eligible.get(at) == true }

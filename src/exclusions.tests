@@ -61,6 +61,7 @@ test "rules that wait on each other conflict, but only for a family that they le
       + "and E2 depend on that very answer.",
     rules: ["E1", "E2"],
     people: ["pa", "flo"],
+    estate: none,
   }
 
   expect excluded(rules, "ed +flo; flo") == ""

@@ -24,8 +24,15 @@ pub type Kind =
   | nearer_heir
   | no_rule
 
-// `rule` is a rule's id. What a person's reasons `give` adds up to their share.
-pub data Reason { kind: Kind, text: Text, rule: Text? = none, gives: Fraction? = none }
+// `rule` is a rule's id. What a living person's reasons `give` adds up to their share of the plot.
+// If the family has later births or deaths, `estate` is the id of the person whose estate it was.
+pub data Reason {
+  kind: Kind,
+  text: Text,
+  rule: Text? = none,
+  gives: Fraction? = none,
+  estate: Text? = none,
+}
 
 // The reasons name every rule that excludes the person, and say of no other rule that it does.
 pub spec fn name_exclusions(reasons: [Reason], at: Int, table: Table, case: Case) -> Bool {
@@ -71,7 +78,12 @@ fn all_reasons(at: Size, about_land: [Reason], table: Table, case: Case) -> List
   claim if case.tree.survived(at) and not case.is_eligible[at] { result[0].kind is :excluded }
 
   own = why_ineligible(at, table, case) + about_land
-  if own.is_empty() { [why_no_rule(at, case)] } else { own }
+  with_estate(if own.is_empty() { [why_no_rule(at, case)] } else { own }, case)
+}
+
+fn with_estate(take reasons: List<Reason>, case: Case) -> List<Reason> {
+  if case.held is none { return reasons }
+  reasons.map(reason => Reason { ..reason, estate: case.tree.deceased_id() })
 }
 
 // Returns what the rules that give land did for each person, or why they did nothing.
@@ -92,6 +104,11 @@ fn land_reasons(table: Table, case: Case, outcome: Outcome) -> List<List<Reason>
 }
 
 fn name(at: Size, case: Case) -> Str { case.tree.members[at].label }
+
+// The words that say whose estate a sentence is about, if that has to be said.
+fn from_estate(case: Case) -> Text {
+  if case.held is none { "" } else { " from {case.tree.estate_name()}" }
+}
 
 fn why_ineligible(at: Size, table: Table, case: Case) -> List<Reason> {
   proved require case.is_under(table)
@@ -118,7 +135,7 @@ fn why_excluded(at: Size, bar: Bar, table: Table, case: Case) -> Reason {
     ""
   }
 
-  text = "{name(at, case)} is excluded{line} by rule {rule.id}: {rule.text}"
+  text = "{name(at, case)} is excluded{from_estate(case)}{line} by rule {rule.id}: {rule.text}"
   Reason { kind: :excluded, text, rule: rule.id }
 }
 
@@ -130,21 +147,35 @@ fn why_fixed_share(
   outcome: Outcome,
 ) -> List<Reason> {
   rule = table.fixed_shares[award.rule]
-  given = outcome.after_fixed.share_of(at)
+  after_reduction = outcome.after_fixed.share_of(at)
+  given = case.in_plot(after_reduction)
+  is_reduced = outcome.awarded.exceeds_one()
+
+  // A fixed share is a fraction of the estate, so what it comes to in the plot is said as well.
+  estate = if case.held is none { "the plot" } else { case.tree.estate_name() }
+  comes_to = if given == after_reduction { "" } else { " ({given.of_the_plot()})" }
+  share = if award.share.is_one() and case.held is none {
+    "the whole plot"
+  } else if award.share.is_one() {
+    "the whole of {estate}"
+  } else {
+    "{award.share} of {estate}"
+  }
+
   split = if rule.each or award.takers == 1 {
     ""
   } else {
     ", one of {award.takers} equal parts of {rule.share},"
   }
 
-  text = "{name(at, case)} has a fixed share of {award.share.of_the_plot()}{split} under rule "
-    + "{rule.id}: {rule.text}"
+  text = "{name(at, case)} has a fixed share of {share}{if is_reduced { "" } else { comes_to }}"
+    + "{split} under rule {rule.id}: {rule.text}"
   var reasons: List<Reason> = [Reason { kind: :fixed_share, text, rule: rule.id, gives: given }]
-  if outcome.awarded.exceeds_one() {
+  if is_reduced {
     reasons.push(Reason {
       kind: :reduced,
-      text: "The fixed shares add up to {outcome.awarded} times the plot, so all are reduced in the same "
-        + "proportion, and {award.share} becomes {given}.",
+      text: "The fixed shares add up to {outcome.awarded} times {estate}, so all are reduced in the same "
+        + "proportion, and {award.share} becomes {after_reduction}{comes_to}.",
       rule: rule.id,
     })
   }
@@ -157,24 +188,26 @@ fn add_transfers(edit reasons: List<List<Reason>>, descent: Descent, table: Tabl
   claim if exclude_nobody(old reasons) { exclude_nobody(reasons) }
 
   rule = table.remainders[descent.rule]
+  from = from_estate(case)
   for transfer in descent.transfers {
     giver = name(transfer.giver, case)
     is_first = transfer.giver == case.tree.deceased
+    amount = case.in_plot(transfer.amount)
     if not is_first {
-      text = "The portion that would have gone to {giver}, {transfer.amount.of_the_plot()}, passes down to "
-        + "{case.tree.labels(transfer.takers)} under rule {rule.id}."
+      text =
+        "The portion{from} that would have gone to {giver}, {amount.of_the_plot()}, passes down to "
+          + "{case.tree.labels(transfer.takers)} under rule {rule.id}."
       reasons[transfer.giver].push(Reason { kind: :passed_down, text, rule: rule.id })
     }
 
     branches = transfer.takers.size
-    portion = transfer.amount.divided_by(branches)
+    portion = amount.divided_by(branches)
     source = if is_first { "the remainder" } else { "what would have gone to {giver}" }
     split = if branches == 1 { "all" } else { "one of {branches} equal parts" }
     for taker in transfer.takers {
       if not case.is_eligible[taker] { continue }
-      text =
-        "{name(taker, case)} receives {portion.of_the_plot()}, which is {split} of {source}, under "
-          + "rule {rule.id}: {rule.text}"
+      text = "{name(taker, case)} receives {portion.of_the_plot()}{from}, which is {split} of "
+        + "{source}, under rule {rule.id}: {rule.text}"
       reasons[taker].push(Reason { kind: :remainder, text, rule: rule.id, gives: portion })
     }
   }
@@ -203,14 +236,15 @@ fn add_why_nothing(edit reasons: List<List<Reason>>, table: Table, case: Case, o
 }
 
 fn why_no_rule(at: Size, case: Case) -> Reason {
-  Reason { kind: :no_rule, text: "No rule in the table gives {name(at, case)} a share." }
+  text = "No rule in the table gives {name(at, case)} a share{from_estate(case)}."
+  Reason { kind: :no_rule, text }
 }
 
 // What keeps a rule from giving someone land. `why` follows the word "since".
 data Obstacle { kind: Kind, why: Text }
 
 fn why_nothing(at: Size, rule_id: Str, obstacle: Obstacle, case: Case) -> Reason {
-  text = "Rule {rule_id} gives {name(at, case)} nothing, since {obstacle.why}."
+  text = "Rule {rule_id} gives {name(at, case)} nothing{from_estate(case)}, since {obstacle.why}."
   Reason { kind: obstacle.kind, text, rule: rule_id }
 }
 

@@ -1,7 +1,7 @@
 import ./outcome { work_out }
 import ./rules
 import ./since { tree_after }
-import ./sketch { events_of, tree_of }
+import ./sketch { events_of, fraction_of, tree_of }
 
 const valley: [u8] = embed "../samples/valley.json"
 
@@ -9,9 +9,19 @@ fn told(id: Str, sketch: Str, since: Str = "") -> List<Text> {
   table = rules.read(valley)
   tree = tree_of(sketch)
   case = Case.new(table, tree_after(0, events_of(since), tree.deceased, tree))
-  at = case.tree.members.find_where(member => member.person.id == id)
-    else panic("it's in the sketch")
-  explain(table, case, work_out(table, case))[at].map(reason => "{reason.kind.name}: {reason.text}")
+  reasons_of(id, table, case).map(reason => "{reason.kind.name}: {reason.text}")
+}
+
+fn reasons_of(id: Str, table: Table, case: Case) -> List<Reason> {
+  at = case.tree.place_of(id) else panic("it's in the sketch")
+  explain(table, case, work_out(table, case))[at]
+}
+
+// Gives what each reason adds and says, if the deceased held a quarter of the plot.
+fn told_of_a_quarter(id: Str, sketch: Str, table: Table = rules.read(valley)) -> List<Text> {
+  reasons = reasons_of(id, table, Case.new(table, tree_of(sketch), fraction_of("1/4")))
+  expect reasons.all(reason => reason.estate == "ed")
+  reasons.map(reason => "{reason.gives else Fraction.zero()}: {reason.text}")
 }
 
 const clan = "ed <pa +flo +gia; pa !dead; sis <pa; niece <sis; flo; gia; al <ed; kid <al; "
@@ -103,4 +113,44 @@ test "someone not yet born counts in no condition, and isn't said to have died" 
   since = "born kid; born late"
   expect told("kid", sketch, since) == ["not_yet_born: kid was not yet born when ed died."]
   expect told("flo", sketch, since)[0].contains("under rule F2")
+}
+
+test "one estate of several is named, and its amounts are fractions of the whole plot" {
+  (id, words) = each(
+    (
+      "flo",
+      "1/64: flo has a fixed share of 1/16 of ed's estate (1/64 of the plot), one of 2 equal parts of 1/8, under rule F1",
+    ),
+    (
+      "cy",
+      "7/128: cy receives 7/128 of the plot from ed's estate, which is one of 2 equal parts of what would",
+    ),
+    (
+      "bo",
+      "0: The portion from ed's estate that would have gone to bo, 7/64 of the plot, passes down to",
+    ),
+    ("hal", "0: hal is excluded from ed's estate, as a descendant of gus, by rule E2"),
+    ("kid", "0: Rule R1 gives kid nothing from ed's estate, since al is nearer"),
+    ("inlaw", "0: No rule in the table gives inlaw a share from ed's estate."),
+  )
+
+  expect told_of_a_quarter(id, clan).any(line => line.starts_with(words))
+}
+
+test "only the share that's left after a reduction is given as part of the plot" {
+  expect told_of_a_quarter("flo", "ed <pa <ma +flo; pa; ma; flo; sis <pa") == [
+    "3/28: flo has a fixed share of 1/2 of ed's estate under rule F2: If there are no descendants, "
+      + "the spouses share a half.",
+    "0: The fixed shares add up to 7/6 times ed's estate, so all are reduced in the same "
+      + "proportion, and 1/2 becomes 3/7 (3/28 of the plot).",
+  ]
+}
+
+test "the whole of an estate isn't called the whole plot" {
+  var table = rules.read(valley)
+  table.fixed_shares[1].share = Fraction.one()
+  expect told_of_a_quarter("flo", "ed +flo; flo", table)[0]
+    .starts_with("1/4: flo has a fixed share of the whole of ed's estate (1/4 of the plot) under")
+  expect reasons_of("flo", table, Case.new(table, tree_of("ed +flo; flo")))[0].text
+    .starts_with("flo has a fixed share of the whole plot under")
 }

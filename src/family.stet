@@ -82,6 +82,10 @@ pub fn Tree.place_of(self, id: Str) -> Size? { @places.get(id) }
 
 pub fn Tree.ids(self, places: [Size]) -> List<Text> { places.map(at => @members[at].person.id) }
 
+pub fn Tree.deceased_id(self) -> Str { @members[@deceased].person.id }
+
+pub fn Tree.estate_name(self) -> Text { "{@members[@deceased].label}'s estate" }
+
 pub fn Tree.labels(self, places: [Size]) -> Text { listed(places.map(at => @members[at].label)) }
 
 // Returns a flag for each member, which is set for those at these places.

@@ -45,5 +45,6 @@ test "two fixed shares for one person are a conflict" {
     message: "Rules F1 and F2 each give flo a fixed share, and the table doesn't say which one holds.",
     rules: ["F1", "F2"],
     people: ["flo"],
+    estate: none,
   }
 }

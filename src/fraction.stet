@@ -46,13 +46,28 @@ pub fn Fraction.zero() -> Fraction {
   Fraction { numerator: Nat.zero(), denominator: Nat.from_u64(1) }
 }
 
+pub fn Fraction.one() -> Fraction {
+  Fraction { numerator: Nat.from_u64(1), denominator: Nat.from_u64(1) }
+}
+
+pub fn Fraction.is_one(self) -> Bool { @numerator == @denominator }
+
 pub fn Fraction.is_zero(self) -> Bool { @numerator.is_zero() }
 
 pub fn Fraction.exceeds_one(self) -> Bool { @numerator.compare(@denominator) > 0 }
 
 // Words this fraction as an amount of land.
 pub fn Fraction.of_the_plot(self) -> Text {
-  if @numerator == @denominator { "the whole plot" } else { "{self} of the plot" }
+  if @is_one() { "the whole plot" } else { "{self} of the plot" }
+}
+
+pub fn Fraction.times(self, other: Fraction) -> Fraction {
+  claim result.equals(
+    @numerator.value() * other.numerator.value(),
+    @denominator.value() * other.denominator.value(),
+  )
+
+  Fraction.new(@numerator.mul(other.numerator), @denominator.mul(other.denominator))
 }
 
 // Returns one of `count` equal parts of this fraction.

@@ -1,6 +1,6 @@
 // Applies a table's rules in turn, and keeps what each stage decided.
 
-import ./case { Case }
+import ./case { Case, naming_estate }
 import ./fixed { Award, amounts, amounts_are_due, are_due, award, gives, overlap }
 import ./flow { Flow }
 import ./fraction { Common, Fraction }
@@ -11,6 +11,7 @@ import ./remainder {
 }
 import ./rules { FixedShare, Remainder, Table }
 
+// Every amount here is a fraction of the estate.
 pub data Outcome {
   // An item for each person, before any reduction.
   awards: List<Award?>,
@@ -28,13 +29,18 @@ pub fn work_out(table: Table, case: Case) -> Outcome fails Referral {
   claim if overlap(table.fixed_shares, case) { fails Referral { kind: :rules_conflict, .. } }
   claim if fails referral { has_grounds(referral.kind, table, case) }
 
-  awards = award(table.fixed_shares, case)
+  awards = award(table.fixed_shares, case) catch referral {
+    fail naming_estate(referral, case.tree, case.held)
+  }
+
   asked = amounts(awards)
   proof amounts_are_due(asked, awards, table.fixed_shares, case)
   after_fixed = Plot.new(asked, owner: case.tree.deceased)
 
   var plot = copy after_fixed
-  descent = distribute(edit plot, table.remainders, case)
+  descent = distribute(edit plot, table.remainders, case) catch referral {
+    fail naming_estate(referral, case.tree, case.held)
+  }
 
   fewest = plot.in_fewest_parts()
   proof if descent is some(chosen) {

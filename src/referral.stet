@@ -4,8 +4,15 @@ import json { Json }
 
 pub type Kind = invalid_family | invalid_table | rules_conflict | no_heir
 
-// `rules` and `people` hold the ids of those that the message is about.
-pub data Referral { kind: Kind, message: Text, rules: List<Text> = [], people: List<Text> = [] }
+// `rules` and `people` hold the ids of those that the message is about. If the family has later
+// births or deaths, `estate` is the id of the person whose estate couldn't be divided.
+pub data Referral {
+  kind: Kind,
+  message: Text,
+  rules: List<Text> = [],
+  people: List<Text> = [],
+  estate: Text? = none,
+}
 
 pub Referral is Json
 

@@ -90,7 +90,7 @@ pub fn distribute(edit plot: Plot, rules: [Remainder], case: Case) -> Descent? f
 
   if plot.held[case.tree.deceased].is_zero() { return none }
 
-  rule = choose(rules, case, plot.share_of(case.tree.deceased))
+  rule = choose(rules, case, case.in_plot(plot.share_of(case.tree.deceased)))
   Descent { rule, transfers: pass_down(edit plot, rules[rule], case) }
 }
 

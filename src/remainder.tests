@@ -63,6 +63,7 @@ test "two rules of one rank conflict, if both have an heir and there's land to g
     message: "Rules R1 and R2 have the same rank, and each has an heir for 7/8 of the plot.",
     rules: ["R1", "R2"],
     people: [],
+    estate: none,
   }
 }
 
