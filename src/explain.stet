@@ -17,6 +17,7 @@ pub type Kind =
   | reduced
   | remainder
   | passed_down
+  | died_since
   // The rest are only for someone who is eligible, and still gets nothing.
   | condition_unmet
   | nothing_left
@@ -238,6 +239,18 @@ fn add_why_nothing(edit reasons: List<List<Reason>>, table: Table, case: Case, o
 fn why_no_rule(at: Size, case: Case) -> Reason {
   text = "No rule in the table gives {name(at, case)} a share{from_estate(case)}."
   Reason { kind: :no_rule, text }
+}
+
+// Tells the case's deceased what they held, and who took it.
+pub fn why_estate_passed(heirs: [Size], case: Case) -> Reason {
+  text = "{name(case.tree.deceased, case)} has since died, and {case.tree.estate_name()}, "
+    + "{case.in_plot(Fraction.one()).of_the_plot()}, passed to {case.tree.labels(heirs)}."
+  Reason { kind: :died_since, text, estate: case.tree.deceased_id() }
+}
+
+pub fn why_no_estate(at: Size, case: Case) -> Reason {
+  text = "{name(at, case)} has since died, holding nothing, so there was no estate to divide."
+  Reason { kind: :died_since, text }
 }
 
 // What keeps a rule from giving someone land. `why` follows the word "since".

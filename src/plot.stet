@@ -50,6 +50,20 @@ pub fn Plot.share_of(self, holder: Size) -> Fraction {
   Fraction.new(@held[holder], @whole)
 }
 
+// Returns the places of those who hold any land.
+pub fn Plot.holders(self) -> List<Size> {
+  List<Size>.filled_by(@held.size, at => at).filter(at => not @held[at].is_zero())
+}
+
+// Moves all that `giver` holds to others, in the proportions that they have of `shares`.
+pub fn Plot.pass_on(edit self, giver: Size, shares: Plot) {
+  var held = @held.map(parts => parts.mul(shares.whole))
+  held[giver] = Nat.zero()
+  for at, parts in shares.held { held[at] = held[at].add(parts.mul(@held[giver])) }
+
+  self = Plot { whole: @whole.mul(shares.whole), held }.in_fewest_parts()
+}
+
 // How many pieces each part is cut into, so that `parts` can be split `count` ways.
 pub spec fn cuts_for(parts: Int, count: Int) -> Int {
   if count > 0 and parts % count != 0 { count } else { 1 }

@@ -31,3 +31,9 @@ test "the plot is cut finer only when a split needs it" {
 test "the parts are made as large as possible" {
   expect plot_of([0, 6, 4], 24).in_fewest_parts().summary() == "[7, 3, 2] of 12"
 }
+
+test "one person's land is passed on in proportion, and adds to what the others hold" {
+  var plot = plot_of([0, 2, 7, 7], 16)
+  plot.pass_on(1, plot_of([0, 0, 1, 1], 2))
+  expect plot.summary() == "[0, 0, 1, 1] of 2" and plot.holders() == [2, 3]
+}

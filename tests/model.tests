@@ -243,7 +243,7 @@ fn Model.expect_reasons(self, share: Share, division: Division, eligible: [Text]
 
     expect match reason.kind {
       :did_not_survive => not person.survived
-      :not_yet_born => false
+      :not_yet_born | :died_since => false
       :excluded => person.survived and not eligible.has(share.id)
       :fixed_share => @fixed_rules_for(share.id, eligible).has(id)
       :reduced => @fixed_rules_for(share.id, eligible).has(id) and takers.is_empty()
