@@ -4,17 +4,19 @@ import big { Nat }
 import json { Json }
 
 import ./src/case { Case }
-import ./src/explain { Reason, explain, name_exclusions }
-import ./src/family { Family, Person, Tree }
+import ./src/explain { Reason, name_exclusions }
+import ./src/family { Family, Life, Member, Person, Tree }
 import ./src/fixed { gives, overlap }
 import ./src/fraction { Fraction }
 import ./src/groups { anyone_is_found }
-import ./src/outcome { fixed_share_is_never_lost, follows_table, has_grounds, work_out }
+import ./src/outcome { fixed_share_is_never_lost, follows_table, has_grounds }
 import ./src/plot { Plot, total }
 import ./src/referral { Referral }
 import ./src/rules { Exclusion, FixedShare, Table }
+import ./src/since { Event, check_events, tree_after }
+import ./src/title { Estate, Title, title_today }
 
-pub type Standing = inherits | excluded | did_not_survive | no_share
+pub type Standing = inherits | excluded | did_not_survive | no_share | died_since
 
 pub data Share {
   id: Text,
@@ -27,8 +29,9 @@ pub data Share {
 }
 
 // There's a share for everyone but the deceased, in order of id. `whole` is the least denominator
-// that they all have in common.
-pub data Division { whole: Nat, shares: List<Share> }
+// that they all have in common. If the family has later births or deaths, the shares are today's,
+// and `estates` has each estate that was divided, in order.
+pub data Division { whole: Nat, shares: List<Share>, estates: List<Estate>? = none }
 
 type Answer = division(Division) | referral(Referral)
 
@@ -51,19 +54,22 @@ pub fn divide(table: Table, family: Family) -> Division fails Referral {
     every share in result.shares { share.has_land_only_as_heir() and share.is_explained() }
   }
 
-  // These speak of the case, which the claim on `case_of` ties to the table and the family.
-  claim if succeeds { result.follows_exclusions(table, case_of(table, family)) }
-  claim if succeeds { result.has_due_amounts(table, case_of(table, family)) }
+  // These speak of the first case, which the claim on `case_of` ties to the table and the family.
+  spec is_one_estate = family.since.is_empty()
+  claim if succeeds and is_one_estate { result.follows_exclusions(table, case_of(table, family)) }
+  claim if succeeds and is_one_estate { result.has_due_amounts(table, case_of(table, family)) }
   claim if case_of(table, family) returns case {
     if overlap(table.fixed_shares, case) { fails Referral { kind: :rules_conflict, .. } }
   }
 
   // A case that can be divided is never sent back.
   claim if case_of(table, family) returns case {
-    if fails referral { has_grounds(referral.kind, table, case) }
+    if fails referral {
+      if is_one_estate { has_grounds(referral.kind, table, case) }
+    }
   }
 
-  divide_case(table, case_of(table, family))
+  divide_case(table, case_of(table, family), family.since)
 }
 
 fn case_of(table: Table, family: Family) -> Case {
@@ -76,12 +82,17 @@ fn case_of(table: Table, family: Family) -> Case {
   tree = Tree.new(family.deceased, people)
   proof permutation_distinct(people, family.people, person => person.id)
   proof permutation_has_same_items(people, family.people)
-  Case.new(table, tree)
+
+  // A slip in the table comes first, since it could make a good fact look unknown.
+  table.check()
+  check_events(family.since, tree, table)
+  held = if family.since.is_empty() { none } else { Fraction.one() }
+  Case.new(table, tree_after(0, family.since, tree.deceased, tree), held)
 }
 
 fn by_id(people: [Person]) -> List<Person> { people.sorted_by(person => person.id) }
 
-fn divide_case(table: Table, case: Case) -> Division {
+fn divide_case(table: Table, case: Case, since: [Event]) -> Division {
   proved require case.is_under(table)
   claim if succeeds { result.adds_up() }
   claim if succeeds { result.lists_members(case.tree) }
@@ -89,24 +100,30 @@ fn divide_case(table: Table, case: Case) -> Division {
     every share in result.shares { share.has_land_only_as_heir() and share.is_explained() }
   }
 
-  claim if succeeds { result.follows_exclusions(table, case) }
-  claim if succeeds { result.has_due_amounts(table, case) }
-  claim if fails referral { has_grounds(referral.kind, table, case) }
+  claim if succeeds and since.is_empty() { result.follows_exclusions(table, case) }
+  claim if succeeds and since.is_empty() { result.has_due_amounts(table, case) }
+  claim if fails referral {
+    if since.is_empty() { has_grounds(referral.kind, table, case) }
+  }
+
   claim if overlap(table.fixed_shares, case) { fails Referral { kind: :rules_conflict, .. } }
 
-  outcome = work_out(table, case)
-  reasons = explain(table, case, outcome)
+  title = title_today(table, case, since)
+  dead = Set.of(since.filter_map(event => event.died))
 
-  shares = List.filled_by(case.tree.size(), at => share_of(at, case, outcome.plot, reasons[at]))
-  proof parts_are_the_plot(shares, outcome.plot.held)
+  shares = List.filled_by(case.tree.size(), at => share_of(at, case, title, dead))
+  proof parts_are_the_plot(shares, title.plot.held)
   prove shares[case.tree.deceased].parts.value() == 0
   prove every at, member in case.tree.members { shares[at].is_for(member.person) }
-  prove every at, share in shares { share.has_standing_of(at, table, case) }
+  prove if since.is_empty() {
+    every at, share in shares { share.has_standing_of(at, table, case) }
+  }
 
-  spec plot = outcome.plot
+  spec plot = title.plot
   division = Division {
-    whole: outcome.plot.whole,
+    whole: title.plot.whole,
     shares: of_relatives(shares, case.tree.deceased),
+    estates: if since.is_empty() { none } else { title.estates },
   }
 
   prove division.reports(plot, case.tree)
@@ -127,23 +144,27 @@ fn of_relatives(take shares: List<Share>, deceased: Size) -> List<Share> {
   shares
 }
 
-fn share_of(at: Size, case: Case, plot: Plot, reasons: [Reason]) -> Share {
-  person = case.tree.members[at].person
+// `dead` has the ids of those who have died since the first death.
+fn share_of(at: Size, first: Case, title: Title, dead: Set<Text>) -> Share {
+  Member { person, life, .. } = first.tree.members[at]
+  has_land = not title.plot.held[at].is_zero()
   Share {
     id: person.id,
     name: person.name,
-    standing: standing_of(person.survived, case.is_eligible[at], not plot.held[at].is_zero()),
-    fraction: plot.share_of(at),
-    parts: plot.held[at],
-    reasons,
+    standing: standing_of(life, first.is_eligible[at], dead.has(person.id), has_land),
+    fraction: title.plot.share_of(at),
+    parts: title.plot.held[at],
+    reasons: title.reasons[at],
   }
 }
 
-table standing_of(survived: Bool, is_eligible: Bool, has_land: Bool) -> Standing {
-  false | _     | _     => :did_not_survive
-  true  | false | _     => :excluded
-  true  | true  | false => :no_share
-  true  | true  | true  => :inherits
+// The first two columns are about the first estate, and the others about today.
+table standing_of(life: Life, is_eligible: Bool, has_died: Bool, has_land: Bool) -> Standing {
+  :dead  | _     | _    | _    => :did_not_survive
+  _      | _     | true | _    => :died_since
+  _      | _     | _    | true => :inherits
+  :alive | false | _    | _    => :excluded
+  _      | _     | _    | _    => :no_share
 }
 
 // The shares are the whole plot, and each fraction is exactly its parts.
@@ -229,6 +250,7 @@ spec fn Division.reports(self, plot: Plot, tree: Tree) -> Bool {
 // Two different people with one id never get a division, as `lists_once` says.
 pub proof fn order_of_entry_is_ignored(table: Table, one: Family, other: Family) {
   require one.deceased == other.deceased, is_permutation(one.people, other.people)
+  require identical(one.since, other.since)
   require every a in one.people {
     every b in one.people { a.id != b.id or a == b }
   }
@@ -242,7 +264,7 @@ pub proof fn order_of_entry_is_ignored(table: Table, one: Family, other: Family)
 
 // However far the fixed shares are reduced, nobody who is due one goes away with nothing.
 pub proof fn fixed_heir_gets_land(table: Table, family: Family, rule: FixedShare, at: Size) {
-  require table.fixed_shares.has(rule), rule.share.numerator.value() > 0
+  require table.fixed_shares.has(rule), rule.share.numerator.value() > 0, family.since.is_empty()
   claim if divide(table, family) returns division {
     if case_of(table, family) returns case {
       every share in division.shares {
@@ -266,6 +288,7 @@ pub proof fn fixed_heir_gets_land(table: Table, family: Family, rule: FixedShare
 // in the family gets such a person land. This is in terms of the input and the answer alone.
 pub proof fn renouncer_gets_no_land(table: Table, family: Family, rule: Exclusion, person: Person) {
   require table.exclusions.has(rule), rule.when.is_empty(), family.people.has(person)
+  require family.since.is_empty()
   require table.groups.get(rule.group) is some(group) and group.takes_anyone_with(person.facts)
   claim if divide(table, family) returns division {
     every share in division.shares {

@@ -6,21 +6,24 @@ import unicode
 
 import ./lists { add_at }
 import ./referral { Referral, listed }
+import ./since { Event }
 
 pub data Person {
   id: Text,
   name: Text,
-  // Whether this person outlived the deceased.
+  // Whether this person outlived the deceased, or was born since.
   survived: Bool,
   parents: List<Text> = [],
   // A marriage only needs to be entered on one side.
   spouses: List<Text> = [],
-  // What the registry has established about this person, in the table's words.
+  // What the registry has established about this person, in the table's words. These facts
+  // concern the first estate alone.
   facts: List<Text> = [],
 }
 
-// `people` includes the deceased, and any dead relative who links a living one to them.
-pub data Family { deceased: Text, people: List<Person> = [] }
+// `people` includes the deceased, and any dead relative who links a living one to them. `since` is
+// earliest first, and everyone in it is among the people, as a survivor.
+pub data Family { deceased: Text, people: List<Person> = [], since: List<Event> = [] }
 
 pub Family is Json
 
