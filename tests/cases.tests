@@ -6,6 +6,7 @@ import random { Rng }
 import ../src/family { Family, Person }
 import ../src/fraction { Fraction }
 import ../src/rules { Condition, Exclusion, FixedShare, Group, Remainder, Step, Table }
+import ../src/since { Event }
 
 const facts: List<Text> = ["red", "blue"]
 const group_names: List<Text> = ["a", "b", "c", "d", "e"]
@@ -35,6 +36,47 @@ pub fn random_family(edit rng: Rng) -> Family {
   }
 
   Family { deceased: "p{deceased}", people }
+}
+
+// A case with later births and deaths. Most have an heir of last resort, so that chains get long.
+pub fn random_later_case(edit rng: Rng) -> (Table, Family) {
+  var table = random_table(edit rng), family = random_family(edit rng)
+  if rng.chance(0.8) {
+    table.groups["all"] = Group { path: [:anyone] }
+    table.remainders.push(Remainder {
+      id: "R9",
+      text: "Rest.",
+      group: "all",
+      rank: 9,
+      passes_down: false,
+    })
+  }
+
+  // Parents are entered before their children, so the births are listed in a possible order.
+  var is_after_deceased = false
+  for edit person in family.people {
+    has_young_parent = family.since.any(event => person.parents.any(id => event.born == id))
+    if is_after_deceased and (has_young_parent or rng.chance(0.15)) {
+      person.survived = true
+      family.since.push(Event { born: person.id })
+    }
+
+    if person.id == family.deceased { is_after_deceased = true }
+  }
+
+  for person in family.people {
+    if not person.survived or rng.chance(0.5) { continue }
+    var death = Event { died: person.id }
+    for other in family.people {
+      if rng.chance(0.3) { death.facts[other.id] = facts.filter(_ => rng.chance(0.5)) }
+    }
+
+    birth = family.since.find_where(event => event.born == person.id)
+    earliest = if birth is some(at) { at + 1 } else { 0 }
+    family.since.insert(earliest + rng.below(family.since.size - earliest + 1), death)
+  }
+
+  (table, family)
 }
 
 pub fn random_table(edit rng: Rng) -> Table {

@@ -1,13 +1,19 @@
 // The rules in NOTES.md, tried on made-up cases.
 
-import random
+import random { Rng }
 
 import ../landshare { divide }
 import ../src/family { Family }
-import ../src/fraction { over_common_denominator }
+import ../src/fraction { Fraction, over_common_denominator }
 import ../src/plot { sum_of }
 import ../src/rules { Table }
-import ./cases { random_family, random_table }
+import ./cases { random_family, random_later_case, random_table }
+
+// Half of these have later births and deaths.
+fn random_case(edit rng: Rng) -> (Table, Family) {
+  if rng.chance(0.5) { return random_later_case(edit rng) }
+  (random_table(edit rng), random_family(edit rng))
+}
 
 fn answer(table: Table, family: Family) -> Text {
   "{divide(table, family)}" catch referral { "{referral.kind}: {referral.message}" }
@@ -21,8 +27,7 @@ fn gist(table: Table, family: Family) -> Text {
 
 test "the order of entry changes nothing, not even a word" (seed: u64) {
   var rng = random.new(seed)
-  table = random_table(edit rng)
-  var family = random_family(edit rng)
+  var (table, family) = random_case(edit rng)
 
   // This may spoil the tree.
   if rng.chance(0.1) { family.people[0].parents.push("p{rng.below(12)}") }
@@ -36,17 +41,24 @@ test "the order of entry changes nothing, not even a word" (seed: u64) {
     }
   }
 
+  // And this may spoil the list of births and deaths.
+  if rng.chance(0.2) { rng.shuffle(edit family.since) }
+
   before = answer(table, family)
 
   rng.shuffle(edit family.people)
   for edit person in family.people { rng.shuffle(edit person.parents) }
+  for edit event in family.since {
+    event.facts = Map.of(event.facts.keys().reversed(), id => (id, event.facts[id]))
+  }
+
   expect answer(table, family) == before
 }
 
 // A service may well number the relatives as they're entered.
 test "neither the ids nor the order of the rules change who inherits" (seed: u64) {
   var rng = random.new(seed)
-  var table = random_table(edit rng), family = random_family(edit rng)
+  var (table, family) = random_case(edit rng)
   before = gist(table, family)
 
   var ids = family.people.map(person => person.id)
@@ -59,6 +71,12 @@ test "neither the ids nor the order of the rules change who inherits" (seed: u64
     person.spouses = person.spouses.map(id => renamed[id])
   }
 
+  for edit event in family.since {
+    event.born = event.born.map(id => renamed[id])
+    event.died = event.died.map(id => renamed[id])
+    event.facts = Map.of(event.facts.keys(), id => (renamed[id], event.facts[id]))
+  }
+
   rng.shuffle(edit table.exclusions)
   rng.shuffle(edit table.fixed_shares)
   rng.shuffle(edit table.remainders)
@@ -67,23 +85,31 @@ test "neither the ids nor the order of the rules change who inherits" (seed: u64
 
 test "every relative has reasons, which account for exactly their share" (seed: u64) {
   var rng = random.new(seed)
-  family = random_family(edit rng)
-  division = divide(random_table(edit rng), family) catch _ { return }
+  (table, family) = random_case(edit rng)
+  division = divide(table, family) catch _ { return }
 
   relatives = family.people.map(person => person.id).filter(id => id != family.deceased)
   expect division.shares.map(share => share.id) == relatives.sorted()
   expect sum_of(division.shares.map(share => share.parts)) == division.whole
   for share in division.shares {
     given = over_common_denominator(share.reasons.filter_map(reason => reason.gives))
-    expect sum_of(given.numerators).mul(division.whole) == share.parts.mul(given.denominator)
+    if share.standing is :died_since {
+      // All that they received was their estate.
+      held =
+        division.estates?.first_where(estate => estate.id == share.id)?.held else Fraction.zero()
+      expect Fraction.new(sum_of(given.numerators), given.denominator) == held
+    } else {
+      expect sum_of(given.numerators).mul(division.whole) == share.parts.mul(given.denominator)
+    }
+
     expect not share.reasons.is_empty()
   }
 }
 
 test "the whole is the least one that gives everyone whole parts" (seed: u64) {
   var rng = random.new(seed)
-  family = random_family(edit rng)
-  division = divide(random_table(edit rng), family) catch _ { return }
+  (table, family) = random_case(edit rng)
+  division = divide(table, family) catch _ { return }
 
   var common = division.whole
   for share in division.shares { common = common.gcd(share.parts) }

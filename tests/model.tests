@@ -298,6 +298,23 @@ fn Model.expect_division(self, division: Division) {
   }
 }
 
+// What one estate comes to. `shares` is a referral's kind, or a list such as "p1=1/4 p2=3/4".
+pub data Ruling { shares: Text, exclusions: List<(Text, Text)> = [] }
+
+pub fn ruling_on(table: Table, family: Family) -> Ruling {
+  model = Model { table, family }
+  if not model.doubts().0.is_empty() { return Ruling { shares: "rules_conflict" } }
+
+  [eligible] = model.consistent_outcomes() else panic("with nobody in doubt, one outcome fits")
+  exclusions = family.people.flat_map(person => {
+    table.exclusions
+      .filter(rule => model.covers(rule, person) and model.meets(rule.when, eligible))
+      .map(rule => (person.id, "{rule.id}"))
+  })
+
+  Ruling { shares: model.divide(eligible), exclusions }
+}
+
 // Returns the kinds of outcome that the case had.
 fn compare(seed: Int) -> List<Text> {
   var rng = random.new(seed)
