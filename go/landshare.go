@@ -5,6 +5,7 @@ package landshare
 import (
 	"encoding/json"
 	"fmt"
+	"maps"
 	"math/big"
 	"slices"
 	"unicode/utf8"
@@ -14,6 +15,7 @@ import (
 type Family struct {
 	Deceased string   `json:"deceased"` // an ID
 	People   []Person `json:"people,omitempty"`
+	Since    []Event  `json:"since,omitempty"` // later births and deaths, earliest first
 }
 
 type Person struct {
@@ -22,7 +24,27 @@ type Person struct {
 	Survived Survival `json:"survived,omitempty"` // has to be set, even for the deceased
 	Parents  []string `json:"parents,omitempty"`  // IDs
 	Spouses  []string `json:"spouses,omitempty"`  // IDs; one side of a marriage is enough
-	Facts    []string `json:"facts,omitempty"`    // from the table's list, such as "renounced"
+	Facts    []string `json:"facts,omitempty"`    // from the table's list, such as "renounced"; for the first estate alone
+}
+
+// An Event is one birth or one death after the deceased's death, so set either Born or Died. That
+// person is among the People, with Survived set to Yes.
+type Event struct {
+	Born  string              `json:"born,omitempty"`  // an ID
+	Died  string              `json:"died,omitempty"`  // an ID
+	Facts map[string][]string `json:"facts,omitempty"` // by ID, for this death's estate alone
+}
+
+// MarshalJSON writes a nil list of facts as an empty one, since the library refuses a null.
+func (e Event) MarshalJSON() ([]byte, error) {
+	type plain Event
+	e.Facts = maps.Clone(e.Facts)
+	for id, facts := range e.Facts {
+		if facts == nil {
+			e.Facts[id] = []string{}
+		}
+	}
+	return json.Marshal(plain(e))
 }
 
 // Survival says whether someone outlived the deceased. Its zero value is neither Yes nor No, so a
@@ -61,10 +83,25 @@ func (s *Survival) UnmarshalJSON(data []byte) error {
 	return nil
 }
 
-// A Division has a share for everyone but the deceased, in order of ID.
+// A Division has a share for everyone but the deceased, in order of ID. The shares are today's.
 type Division struct {
-	Whole  Parts   `json:"whole"` // the least common denominator of the shares
-	Shares []Share `json:"shares"`
+	Whole   Parts    `json:"whole"` // the least common denominator of the shares
+	Shares  []Share  `json:"shares"`
+	Estates []Estate `json:"estates,omitempty"` // the chain of title; nil if the family has no Since
+}
+
+// An Estate is the land that one person held at their death. Its fractions are of the whole plot.
+type Estate struct {
+	ID    string   `json:"id"` // of the dead person
+	Name  string   `json:"name"`
+	Held  *big.Rat `json:"held"`
+	Heirs []Heir   `json:"heirs"` // in order of ID
+}
+
+type Heir struct {
+	ID       string   `json:"id"`
+	Name     string   `json:"name"`
+	Fraction *big.Rat `json:"fraction"`
 }
 
 type Share struct {
@@ -83,14 +120,16 @@ const (
 	Excluded      Standing = "excluded"
 	DidNotSurvive Standing = "did_not_survive"
 	NoShare       Standing = "no_share"
+	DiedSince     Standing = "died_since"
 )
 
 // A Reason is one sentence of an explanation. README.md lists the kinds.
 type Reason struct {
-	Kind  string   `json:"kind"`
-	Text  string   `json:"text"`
-	Rule  string   `json:"rule,omitempty"`  // the ID of the rule behind it, if there's one
-	Gives *big.Rat `json:"gives,omitempty"` // the land that it adds to the share, or nil
+	Kind   string   `json:"kind"`
+	Text   string   `json:"text"`
+	Rule   string   `json:"rule,omitempty"`   // the ID of the rule behind it, if there's one
+	Gives  *big.Rat `json:"gives,omitempty"`  // how much of the whole plot was received, or nil
+	Estate string   `json:"estate,omitempty"` // the ID of the person whose estate it was, if the family has Since
 }
 
 // Parts is a whole number of any size. In JSON it's a string, so that no reader rounds it.
@@ -111,8 +150,9 @@ func (p *Parts) UnmarshalJSON(data []byte) error {
 type Referral struct {
 	Kind    ReferralKind `json:"kind"`
 	Message string       `json:"message"`
-	Rules   []string     `json:"rules"`  // the IDs of the rules that it's about
-	People  []string     `json:"people"` // and of the people
+	Rules   []string     `json:"rules"`            // the IDs of the rules that it's about
+	People  []string     `json:"people"`           // and of the people
+	Estate  string       `json:"estate,omitempty"` // whose estate couldn't be divided, if the family has Since
 }
 
 func (r *Referral) Error() string { return r.Message }
@@ -163,11 +203,23 @@ func DivideJSON(table, family []byte) (*Division, error) {
 
 func (f Family) isUTF8() bool {
 	for _, p := range f.People {
-		for _, text := range slices.Concat([]string{p.ID, p.Name}, p.Parents, p.Spouses, p.Facts) {
-			if !utf8.ValidString(text) {
+		if !areUTF8(slices.Concat([]string{p.ID, p.Name}, p.Parents, p.Spouses, p.Facts)...) {
+			return false
+		}
+	}
+	for _, e := range f.Since {
+		if !areUTF8(e.Born, e.Died) {
+			return false
+		}
+		for id, facts := range e.Facts {
+			if !areUTF8(id) || !areUTF8(facts...) {
 				return false
 			}
 		}
 	}
-	return utf8.ValidString(f.Deceased)
+	return areUTF8(f.Deceased)
+}
+
+func areUTF8(texts ...string) bool {
+	return !slices.ContainsFunc(texts, func(text string) bool { return !utf8.ValidString(text) })
 }

@@ -82,3 +82,30 @@ func TestLongChainOfExclusions(t *testing.T) {
 	expectShare(t, division, "c498", big.NewRat(1, children/2))
 	expectShare(t, division, "c499", new(big.Rat))
 }
+
+func TestLongChainOfDeaths(t *testing.T) {
+	// Each heir leaves a widow an eighth, and the rest to a child who is born after the last death.
+	const deaths = 200
+	family, parent := widowAnd(child("heir0", "ed", true)), "heir0"
+	want := big.NewRat(7, 8)
+	for n := 1; n <= deaths; n++ {
+		next := fmt.Sprint("heir", n)
+		widow := Person{ID: fmt.Sprint("widow", n), Survived: Yes, Spouses: []string{parent}}
+		family.People = append(family.People, widow, child(next, parent, true))
+		family.Since = append(family.Since, Event{Born: next}, Event{Died: parent})
+		parent = next
+		want.Mul(want, big.NewRat(7, 8))
+	}
+	expectShare(t, divided(t, valley(t), family), parent, want)
+}
+
+func TestManyDeathsWithoutLand(t *testing.T) {
+	// Such a death has no estate, so its cost mustn't grow with the family.
+	family := widowAnd(child("al", "ed", true))
+	for n := range 40000 {
+		id := fmt.Sprint("kid", n)
+		family.People = append(family.People, child(id, "al", true))
+		family.Since = append(family.Since, Event{Died: id})
+	}
+	expectShare(t, divided(t, valley(t), family), "al", big.NewRat(7, 8))
+}
