@@ -3,6 +3,7 @@ import ./src/sketch { family_of }
 const valley: [u8] = embed "samples/valley.json"
 const hill: [u8] = embed "samples/hill.json"
 const sample_family: [u8] = embed "samples/family.json"
+const later_family: [u8] = embed "samples/later.json"
 
 fn summary(source: [u8], sketch: Str) -> Text {
   division = divide(rules.read(source), family_of(sketch))
@@ -63,6 +64,10 @@ test "a case and its answer travel as JSON" {
 test "the sample family is read and divided under each table" {
   (source, whole) = each((valley, 32), (hill, 9))
   expect divide_json(source, sample_family).starts_with(`{"division":{"whole":"` + "{whole}\",")
+}
+
+test "so is the sample with later deaths" {
+  expect divide_json(valley, later_family).starts_with(`{"division":{"whole":"384",`)
 }
 
 test "what can't be read comes back as a referral" {

@@ -1,4 +1,5 @@
-// Clerk divides one family's plot, and prints each relative's share with its explanation.
+// Clerk divides one family's plot, and prints each relative's share with its explanation. If
+// the family has later births or deaths, the chain of title comes first.
 //
 //	clerk TABLE.json FAMILY.json
 //
@@ -9,6 +10,7 @@ import (
 	"errors"
 	"fmt"
 	"io"
+	"math/big"
 	"os"
 	"strconv"
 	"strings"
@@ -38,7 +40,7 @@ func run(args []string, stdout, stderr io.Writer) int {
 		fmt.Fprintln(stderr, "clerk:", err)
 		return 2
 	default:
-		lines = describe(division)
+		lines = append(chainOfTitle(division.Estates), describe(division)...)
 	}
 
 	for _, line := range lines {
@@ -50,13 +52,32 @@ func run(args []string, stdout, stderr io.Writer) int {
 	return code
 }
 
+// chainOfTitle has a paragraph for each estate.
+func chainOfTitle(estates []landshare.Estate) (lines []string) {
+	for _, estate := range estates {
+		lines = append(lines, fmt.Sprintf("Estate of %s, who held %s", label(estate.Name, estate.ID), ofThePlot(estate.Held)))
+		for _, heir := range estate.Heirs {
+			lines = append(lines, fmt.Sprintf("  %s to %s", ofThePlot(heir.Fraction), label(heir.Name, heir.ID)))
+		}
+		lines = append(lines, "")
+	}
+	return lines
+}
+
+func ofThePlot(fraction *big.Rat) string {
+	if fraction.RatString() == "1" {
+		return "the whole plot"
+	}
+	return fraction.RatString() + " of the plot"
+}
+
 func describe(division *landshare.Division) (lines []string) {
 	for _, share := range division.Shares {
 		amount := "nothing"
 		if share.Standing == landshare.Inherits {
 			amount = fmt.Sprintf("%s (%v of %v parts)", share.Fraction.RatString(), share.Parts, division.Whole)
 		}
-		lines = append(lines, owner(share)+": "+amount)
+		lines = append(lines, label(share.Name, share.ID)+": "+amount)
 		for _, reason := range share.Reasons {
 			lines = append(lines, "  "+reason.Text)
 		}
@@ -64,13 +85,13 @@ func describe(division *landshare.Division) (lines []string) {
 	return lines
 }
 
-// owner always gives the ID, since a name may be shared or blank.
-func owner(share landshare.Share) string {
-	name := strings.TrimSpace(share.Name)
+// label always gives the ID, since a name may be shared or blank.
+func label(name, id string) string {
+	name = strings.TrimSpace(name)
 	if name == "" {
-		return share.ID
+		return id
 	}
-	return fmt.Sprintf("%s (%s)", name, share.ID)
+	return fmt.Sprintf("%s (%s)", name, id)
 }
 
 // escaped spells out the characters by which a name could add a line, or change how one reads.

@@ -37,6 +37,32 @@ func TestSamples(t *testing.T) {
 	}
 }
 
+func TestChainOfTitleComesBeforeTheShares(t *testing.T) {
+	const want = `Estate of Anton (p1), who held the whole plot
+  1/8 of the plot to Berta (p2)
+  7/16 of the plot to Clara (p3)
+  7/32 of the plot to Goran (p7)
+  7/32 of the plot to Hana (p8)
+
+Estate of Clara (p3), who held 7/16 of the plot
+  35/192 of the plot to Jana (p10)
+  7/96 of the plot to Berta (p2)
+  35/192 of the plot to Fenna (p6)
+
+Estate of Berta (p2), who held 19/96 of the plot
+  19/384 of the plot to Jana (p10)
+  19/384 of the plot to Fenna (p6)
+  19/192 of the plot to Hana (p8)
+
+Jana (p10): 89/384 (89 of 384 parts)
+`
+	var output strings.Builder
+	code := run([]string{samples + "valley.json", samples + "later.json"}, &output, &output)
+	if code != 0 || !strings.HasPrefix(output.String(), want) {
+		t.Errorf("exited with %d, and printed\n%s", code, &output)
+	}
+}
+
 func TestNothingInAFamilyIsGuessedOrSkipped(t *testing.T) {
 	sample, err := os.ReadFile(samples + "family.json")
 	if err != nil {
@@ -87,7 +113,7 @@ func TestFullDiskIsReported(t *testing.T) {
 }
 
 func TestAnswerIsWrittenWholeOrReportedLost(t *testing.T) {
-	for family, usualCode := range map[string]int{"family.json": 0, "widow.json": 1} {
+	for family, usualCode := range map[string]int{"family.json": 0, "later.json": 0, "widow.json": 1} {
 		args := []string{samples + "valley.json", samples + family}
 		var whole strings.Builder
 		run(args, &whole, io.Discard)
