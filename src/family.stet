@@ -66,6 +66,7 @@ pub type Tree {
   claim @members.all_distinct(member => member.person.id)
   claim every member in @members { member.children.all_distinct(at => at) }
   claim are_linked(@members)
+  claim every id, at in @places { at < @members.size and @members[at].person.id == id }
 
 // The links are just those that were entered, and go both ways.
 spec fn are_linked(members: [Member]) -> Bool {
@@ -81,7 +82,11 @@ spec fn are_linked(members: [Member]) -> Bool {
 
 pub fn Tree.size(self) -> Size { @members.size }
 
-pub fn Tree.place_of(self, id: Str) -> Size? { @places.get(id) }
+pub fn Tree.place_of(self, id: Str) -> Size? {
+  claim if result is some(at) { at < @members.size and @members[at].person.id == id }
+
+  @places.get(id)
+}
 
 pub fn Tree.ids(self, places: [Size]) -> List<Text> { places.map(at => @members[at].person.id) }
 
@@ -149,8 +154,18 @@ pub fn Tree.new(deceased_id: Str, people: [Person]) -> Tree fails Referral {
   tree
 }
 
+pub spec fn Tree.has_people_of(self, other: Tree) -> Bool {
+  @members.size == other.members.size
+    and every at, member in @members { member.person == other.members[at].person }
+}
+
 // Returns the same family at another death. Everyone keeps their place.
 pub fn Tree.at_death(take self, deceased: Size, lives: [Life], facts: [List<Text>]) -> Tree {
+  claim result.has_people_of(old self) and result.deceased == deceased
+  claim every at, member in result.members {
+    lives.get(at) == member.life and facts.get(at) == member.facts
+  }
+
   Tree { members, places, .. } = take self
   var changed = members
   for at, edit member in changed {

@@ -52,15 +52,47 @@ pub fn Plot.share_of(self, holder: Size) -> Fraction {
 
 // Returns the places of those who hold any land.
 pub fn Plot.holders(self) -> List<Size> {
+  claim result.all_distinct(at => at) and every at in result { at < @held.size }
+  claim every at, parts in @held { result.has(at) == (parts.value() > 0) }
+
   List<Size>.filled_by(@held.size, at => at).filter(at => not @held[at].is_zero())
+}
+
+// Each person has what they had, and their fraction of `shares` of what the giver had. The giver's
+// own land is gone.
+pub spec fn Plot.is_passed_on(self, before: Plot, giver: Int, shares: Plot) -> Bool {
+  given = before.held.get(giver) else return false
+  @held.size == before.held.size
+    and shares.held.size == before.held.size
+    and every at, parts in before.held {
+      @gives(
+        at,
+        (if at == giver { 0 } else { parts.value() * shares.whole.value() })
+          + shares.held[at].value() * given.value(),
+        before.whole.value() * shares.whole.value(),
+      )
+    }
 }
 
 // Moves all that `giver` holds to others, in the proportions that they have of `shares`.
 pub fn Plot.pass_on(edit self, giver: Size, shares: Plot) {
-  var held = @held.map(parts => parts.mul(shares.whole))
-  held[giver] = Nat.zero()
-  for at, parts in shares.held { held[at] = held[at].add(parts.mul(@held[giver])) }
+  proved require giver < @held.size and shares.held.size == @held.size
+  claim @is_passed_on(old self, giver, shares)
+  claim every at, parts in old @held {
+    if (at == giver or parts.value() == 0) and shares.held[at].value() == 0 {
+      @held[at].value() == 0
+    }
+  }
 
+  var kept = @held.map(parts => parts.mul(shares.whole))
+  proof total_scales(@held, kept, shares.whole.value())
+  kept[giver] = Nat.zero()
+
+  received = shares.held.map(parts => parts.mul(@held[giver]))
+  proof total_scales(shares.held, received, @held[giver].value())
+
+  held = List.filled_by(kept.size, at => kept[at].add(received[at]))
+  proof totals_add(kept, received, held)
   self = Plot { whole: @whole.mul(shares.whole), held }.in_fewest_parts()
 }
 
@@ -198,6 +230,16 @@ proof fn total_scales(small: [Nat], large: [Nat], factor: Int) {
 
   if small.size > 0 {
     total_scales(small[..small.size - 1], large[..large.size - 1], factor)
+  }
+}
+
+proof fn totals_add(one: [Nat], other: [Nat], both: [Nat]) {
+  require one.size == both.size, other.size == both.size
+  require every at, amount in both { amount.value() == one[at].value() + other[at].value() }
+  claim total(both) == total(one) + total(other)
+
+  if both.size > 0 {
+    totals_add(one[..both.size - 1], other[..both.size - 1], both[..both.size - 1])
   }
 }
 

@@ -1,15 +1,45 @@
 // The births and deaths that came after the deceased's death.
 
-import ./family { Life, Tree, invalid }
+import ./family { Life, Person, Tree, invalid }
 import ./referral { Referral }
 import ./rules { Table }
 
 // One birth or one death, by id. A death's `facts` are by person, and concern its estate alone.
 pub data Event { born: Text? = none, died: Text? = none, facts: Map<Text, List<Text>> = Map() }
 
+// Whether someone is alive once the first `done` events have happened.
+pub spec fn is_alive_after(done: Int, since: [Event], person: Person) -> Bool {
+  person.survived and every index, event in since {
+    if index < done { event.died != person.id } else { event.born != person.id }
+  }
+}
+
+pub spec fn has_died_after(done: Int, since: [Event], person: Person) -> Bool {
+  any index, event in since { index < done and event.died == person.id }
+}
+
+// A person's own facts concern the first estate, and a death's concern its own.
+spec fn facts_after(done: Int, since: [Event], person: Person) -> [Text] {
+  death = since.get(done - 1) else return person.facts
+  death.facts.get(person.id) else []
+}
+
+// Whether each member has the life and the facts that were entered for that point in the list.
+pub spec fn is_tree_after(done: Int, since: [Event], tree: Tree) -> Bool {
+  every member in tree.members {
+    member.is_alive() == is_alive_after(done, since, member.person)
+      and (member.life is :dead)
+        == (not member.person.survived or has_died_after(done, since, member.person))
+      and member.facts == facts_after(done, since, member.person)
+  }
+}
+
 // Returns the family as it stood after the first `done` events. That's at the first death if `done`
 // is 0, and otherwise the last of those events has to be the death of the person at `deceased`.
 pub fn tree_after(done: Size, since: [Event], deceased: Size, take tree: Tree) -> Tree {
+  claim result.has_people_of(old tree) and result.deceased == deceased
+  claim is_tree_after(done, since, result)
+
   dead = Set.of(since[..done].filter_map(event => event.died))
   unborn = Set.of(since[done..].filter_map(event => event.born))
   lives = tree.members.map(member => {
