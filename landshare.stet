@@ -13,7 +13,9 @@ import ./src/outcome { fixed_share_is_never_lost, follows_table, has_grounds }
 import ./src/plot { Plot, total }
 import ./src/referral { Referral }
 import ./src/rules { Exclusion, FixedShare, Table }
-import ./src/since { Event, check_events, tree_after }
+import ./src/since {
+  Event, check_events, has_died_after, is_alive_after, is_tree_after, tree_after,
+}
 import ./src/title { Estate, Title, title_today }
 
 pub type Standing = inherits | excluded | did_not_survive | no_share | died_since
@@ -54,7 +56,17 @@ pub fn divide(table: Table, family: Family) -> Division fails Referral {
     every share in result.shares { share.has_land_only_as_heir() and share.is_explained() }
   }
 
+  claim if succeeds { result.is_held_by_the_living(family) }
+
   // These speak of the first case, which the claim on `case_of` ties to the table and the family.
+  claim if succeeds {
+    result.follows_each_death(family.since, table, case_of(table, family))
+  }
+
+  claim if succeeds {
+    result.has_lawful_heirs(family.since, table, case_of(table, family))
+  }
+
   spec is_one_estate = family.since.is_empty()
   claim if succeeds and is_one_estate { result.follows_exclusions(table, case_of(table, family)) }
   claim if succeeds and is_one_estate { result.has_due_amounts(table, case_of(table, family)) }
@@ -77,6 +89,11 @@ fn case_of(table: Table, family: Family) -> Case {
     result.tree.is_of(family.deceased, family.people) and result.is_under(table)
   }
 
+  claim if succeeds { is_tree_after(0, family.since, result.tree) }
+  claim if succeeds {
+    family.since.is_empty() or (result.held is some(held) and held.equals(1, 1))
+  }
+
   // Nothing past this line can see the order in which the people were entered.
   people = by_id(family.people)
   tree = Tree.new(family.deceased, people)
@@ -93,13 +110,24 @@ fn case_of(table: Table, family: Family) -> Case {
 fn by_id(people: [Person]) -> List<Person> { people.sorted_by(person => person.id) }
 
 fn divide_case(table: Table, case: Case, since: [Event]) -> Division {
-  proved require case.is_under(table)
+  proved require case.is_under(table) and is_tree_after(0, since, case.tree)
+  proved require since.is_empty() or (case.held is some(held) and held.equals(1, 1))
   claim if succeeds { result.adds_up() }
   claim if succeeds { result.lists_members(case.tree) }
   claim if succeeds {
     every share in result.shares { share.has_land_only_as_heir() and share.is_explained() }
   }
 
+  claim if succeeds {
+    every share in result.shares {
+      every member in case.tree.members {
+        if share.id == member.person.id { share.is_current(member.person, since) }
+      }
+    }
+  }
+
+  claim if succeeds { result.follows_each_death(since, table, case) }
+  claim if succeeds { result.has_lawful_heirs(since, table, case) }
   claim if succeeds and since.is_empty() { result.follows_exclusions(table, case) }
   claim if succeeds and since.is_empty() { result.has_due_amounts(table, case) }
   claim if fails referral {
@@ -119,6 +147,7 @@ fn divide_case(table: Table, case: Case, since: [Event]) -> Division {
     every at, share in shares { share.has_standing_of(at, table, case) }
   }
 
+  spec today = title
   spec plot = title.plot
   division = Division {
     whole: title.plot.whole,
@@ -127,6 +156,7 @@ fn divide_case(table: Table, case: Case, since: [Event]) -> Division {
   }
 
   prove division.reports(plot, case.tree)
+  prove division.shows(today, since, case.tree)
   division
 }
 
@@ -217,6 +247,42 @@ spec fn Share.is_for(self, person: Person) -> Bool {
     and person.survived == (@standing is not :did_not_survive)
 }
 
+// This is in terms of the input and the answer alone.
+spec fn Division.is_held_by_the_living(self, family: Family) -> Bool {
+  every share in @shares {
+    every person in family.people {
+      if share.id == person.id { share.is_current(person, family.since) }
+    }
+  }
+}
+
+spec fn Share.is_current(self, person: Person, since: [Event]) -> Bool {
+  (@parts.value() == 0 or is_alive_after(since.size, since, person))
+    and (@standing is :died_since)
+      == (person.survived and has_died_after(since.size, since, person))
+}
+
+// The shares, the reasons and the chain of title are what dividing each estate in turn leaves.
+spec fn Division.follows_each_death(self, since: [Event], table: Table, first: Case) -> Bool {
+  any title: Title {
+    title.stands_after(since.size, since, table, first) and @shows(title, since, first.tree)
+  }
+}
+
+spec fn Division.shows(self, title: Title, since: [Event], tree: Tree) -> Bool {
+  @reports(title.plot, tree)
+    and (if since.is_empty() { @estates is none } else { @estates == title.estates })
+    and every share in @shares {
+      every at, member in tree.members {
+        if share.id == member.person.id { title.reasons.get(at) == share.reasons }
+      }
+    }
+}
+
+spec fn Division.has_lawful_heirs(self, since: [Event], table: Table, first: Case) -> Bool {
+  every estate in (@estates else []) { estate.has_lawful_heirs(since, table, first.tree) }
+}
+
 spec fn Division.follows_exclusions(self, table: Table, case: Case) -> Bool {
   every share in @shares {
     every at, member in case.tree.members {
@@ -300,6 +366,7 @@ pub proof fn renouncer_gets_no_land(table: Table, family: Family, rule: Exclusio
     every division: Division {
       if case.is_under(table)
           and case.tree.is_of(family.deceased, family.people)
+          and is_tree_after(0, family.since, case.tree)
           and division.lists_once(family)
           and division.follows_exclusions(table, case) {
         every share in division.shares {
