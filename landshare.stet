@@ -97,7 +97,6 @@ fn case_of(table: Table, family: Family) -> Case {
   // Nothing past this line can see the order in which the people were entered.
   people = by_id(family.people)
   tree = Tree.new(family.deceased, people)
-  proof permutation_distinct(people, family.people, person => person.id)
   proof permutation_has_same_items(people, family.people)
 
   // A slip in the table comes first, since it could make a good fact look unknown.
@@ -377,7 +376,6 @@ pub proof fn renouncer_gets_no_land(table: Table, family: Family, rule: Exclusio
   } by {
     if case.tree.members.find_where(member => member.person == person) is some(at) {
       anyone_is_found(at, rule.group, case.groups, table, case.tree)
-      prove if at != case.tree.deceased and person.survived { case.excludes(rule, at) }
     }
   }
 }
