@@ -14,7 +14,7 @@ import ./src/plot { Plot, total }
 import ./src/referral { Referral }
 import ./src/rules { Exclusion, FixedShare, Table }
 import ./src/since {
-  Event, check_events, has_died_after, is_alive_after, is_tree_after, tree_after,
+  Event, check_events, dead_after, has_died_after, is_alive_after, is_tree_after, tree_after,
 }
 import ./src/title { Estate, Title, title_today }
 
@@ -136,14 +136,21 @@ fn divide_case(table: Table, case: Case, since: [Event]) -> Division {
   claim if overlap(table.fixed_shares, case) { fails Referral { kind: :rules_conflict, .. } }
 
   title = title_today(table, case, since)
-  dead = Set.of(since.filter_map(event => event.died))
+  dead = dead_after(since.size, since)
 
   shares = List.filled_by(case.tree.size(), at => share_of(at, case, title, dead))
   proof parts_are_the_plot(shares, title.plot.held)
   prove shares[case.tree.deceased].parts.value() == 0
   prove every at, member in case.tree.members { shares[at].is_for(member.person) }
-  prove if since.is_empty() {
-    every at, share in shares { share.has_standing_of(at, table, case) }
+
+  // Only the living hold land, so no standing of the dead hides a share.
+  prove every share in shares { share.has_land_only_as_heir() and share.is_explained() }
+
+  // With nothing since, the excluded are just the survivors who aren't eligible.
+  prove every at, share in shares {
+    if since.is_empty() { share.has_standing_of(at, table, case) }
+  } by {
+    ineligible_survivor_is_excluded(at, table, case)
   }
 
   spec today = title
@@ -258,7 +265,7 @@ spec fn Division.is_held_by_the_living(self, family: Family) -> Bool {
 spec fn Share.is_current(self, person: Person, since: [Event]) -> Bool {
   (@parts.value() == 0 or is_alive_after(since.size, since, person))
     and (@standing is :died_since)
-      == (person.survived and has_died_after(since.size, since, person))
+      == (person.survived and has_died_after(since.size, since, person.id))
 }
 
 // The shares, the reasons and the chain of title are what dividing each estate in turn leaves.
@@ -378,6 +385,15 @@ pub proof fn renouncer_gets_no_land(table: Table, family: Family, rule: Exclusio
       anyone_is_found(at, rule.group, case.groups, table, case.tree)
     }
   }
+}
+
+proof fn ineligible_survivor_is_excluded(at: Size, table: Table, case: Case) {
+  require case.is_under(table), at < case.tree.members.size
+  claim (case.tree.survived(at) and not case.is_eligible[at])
+    == (any rule in table.exclusions { case.excludes(rule, at) })
+
+  // The first bar names the rule.
+  if case.bars[at].first() is some(bar) { prove case.excludes(table.exclusions[bar.rule], at) }
 }
 
 proof fn parts_are_the_plot(shares: [Share], held: [Nat]) {

@@ -211,8 +211,14 @@ pub fn forebears(is_marked: [Bool], tree: Tree) -> List<Size?> {
     invariant every parent in 0..at { is_handed_on(parent, found, is_marked, tree) }
 
     forebear = (found[at] else if is_marked[at] { at } else { none }) else continue
+    spec before = found
     for done, child in member.children {
       invariant every i in member.children[..done] { i == tree.deceased or found[i] is not none }
+
+      // Only gaps further on are filled, so what was handed on earlier stays so.
+      invariant every i, own in before {
+        if i <= at or own is not none { found[i] == own }
+      }
 
       if child != tree.deceased and found[child] is none { found[child] = forebear }
     }

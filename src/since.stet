@@ -14,8 +14,15 @@ pub spec fn is_alive_after(done: Int, since: [Event], person: Person) -> Bool {
   }
 }
 
-pub spec fn has_died_after(done: Int, since: [Event], person: Person) -> Bool {
-  any index, event in since { index < done and event.died == person.id }
+pub spec fn has_died_after(done: Int, since: [Event], id: Str) -> Bool {
+  any index, event in since { index < done and event.died == id }
+}
+
+// Returns the ids of those who die in the first `done` events.
+pub fn dead_after(done: Size, since: [Event]) -> Set<Text> {
+  claim every id: Text { result.has(id) == has_died_after(done, since, id) }
+
+  Set.of(since[..done].filter_map(event => event.died))
 }
 
 // A person's own facts concern the first estate, and a death's concern its own.
@@ -29,7 +36,7 @@ pub spec fn is_tree_after(done: Int, since: [Event], tree: Tree) -> Bool {
   every member in tree.members {
     member.is_alive() == is_alive_after(done, since, member.person)
       and (member.life is :dead)
-        == (not member.person.survived or has_died_after(done, since, member.person))
+        == (not member.person.survived or has_died_after(done, since, member.person.id))
       and member.facts == facts_after(done, since, member.person)
   }
 }
@@ -40,7 +47,7 @@ pub fn tree_after(done: Size, since: [Event], deceased: Size, take tree: Tree) -
   claim result.has_people_of(old tree) and result.deceased == deceased
   claim is_tree_after(done, since, result)
 
-  dead = Set.of(since[..done].filter_map(event => event.died))
+  dead = dead_after(done, since)
   unborn = Set.of(since[done..].filter_map(event => event.born))
   lives = tree.members.map(member => {
     person = member.person
