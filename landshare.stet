@@ -3,6 +3,7 @@
 import big { Nat }
 import json { Json }
 
+import ./src/area { Area, Holding, square_metres }
 import ./src/case { Case }
 import ./src/explain { Reason, name_exclusions }
 import ./src/family { Family, Life, Member, Person, Tree }
@@ -27,13 +28,20 @@ pub data Share {
   fraction: Fraction,
   // The same amount, as a number of the division's `whole`.
   parts: Nat,
+  // The same again in whole square metres, if the plot's area was given. Only this is rounded.
+  area: Int? = none,
   reasons: List<Reason>,
 }
 
 // There's a share for everyone but the deceased, in order of id. `whole` is the least denominator
 // that they all have in common. If the family has later births or deaths, the shares are today's,
 // and `estates` has each estate that was divided, in order.
-pub data Division { whole: Nat, shares: List<Share>, estates: List<Estate>? = none }
+pub data Division {
+  whole: Nat,
+  area: Area? = none,
+  shares: List<Share>,
+  estates: List<Estate>? = none,
+}
 
 type Answer = division(Division) | referral(Referral)
 
@@ -81,7 +89,18 @@ pub fn divide(table: Table, family: Family) -> Division fails Referral {
     }
   }
 
-  divide_case(table, case_of(table, family), family.since)
+  var division = divide_case(table, case_of(table, family), family.since)
+  if family.area is some(area) { division.measure(area) }
+  division
+}
+
+// The area comes in only here, once all else is decided.
+fn Division.measure(edit self, area: Area) {
+  holdings = @shares.map(share => Holding { name: share.name, parts: share.parts })
+  metres = square_metres(holdings, @whole, area)
+  for at, edit share in @shares { share.area = metres[at] }
+
+  @area = area
 }
 
 fn case_of(table: Table, family: Family) -> Case {

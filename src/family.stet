@@ -4,6 +4,7 @@ import graph { Graph }
 import json { Json }
 import unicode
 
+import ./area { Area, max_area }
 import ./lists { add_at }
 import ./referral { Referral, listed }
 import ./since { Event }
@@ -23,13 +24,23 @@ pub data Person {
 
 // `people` includes the deceased, and any dead relative who links a living one to them. `since` is
 // earliest first, and everyone in it is among the people, as a survivor.
-pub data Family { deceased: Text, people: List<Person> = [], since: List<Event> = [] }
+pub data Family {
+  deceased: Text,
+  people: List<Person> = [],
+  since: List<Event> = [],
+  area: Area? = none,
+}
 
-pub Family is Json
+pub Family is Json { null_is_none = false }
 
 // Reads a family strictly, since a misspelled field that was skipped would change who inherits.
 pub fn read(source: [u8]) -> Family fails Referral {
   json.decode_strict<Family>(source) catch e {
+    if e.path == "area" and e.cause is :invalid {
+      allowed = "a whole number of square metres, from 1 to {max_area.with_commas()}"
+      fail invalid([], "The area must be {allowed}, written in digits alone.")
+    }
+
     fail invalid([], "The family can't be read: {e.public_message()}")
   }
 }

@@ -1,18 +1,30 @@
 // The rules in NOTES.md, tried on made-up cases.
 
+import big { Nat }
 import random { Rng }
 
 import ../landshare { divide }
+import ../src/area { Area }
 import ../src/family { Family }
 import ../src/fraction { Fraction, over_common_denominator }
 import ../src/plot { sum_of }
 import ../src/rules { Table }
 import ./cases { random_family, random_later_case, random_table }
 
-// Half of these have later births and deaths.
+// Half of these have later births and deaths, and half have an area.
 fn random_case(edit rng: Rng) -> (Table, Family) {
-  if rng.chance(0.5) { return random_later_case(edit rng) }
-  (random_table(edit rng), random_family(edit rng))
+  var (table, family) = if rng.chance(0.5) {
+    random_later_case(edit rng)
+  } else {
+    (random_table(edit rng), random_family(edit rng))
+  }
+
+  if rng.chance(0.5) { family.area = random_area(edit rng) }
+  (table, family)
+}
+
+fn random_area(edit rng: Rng) -> Area {
+  rng.between(1, if rng.chance(0.5) { 20 } else { 1_000_000_000 })
 }
 
 fn answer(table: Table, family: Family) -> Text {
@@ -22,7 +34,10 @@ fn answer(table: Table, family: Family) -> Text {
 // Gives just who gets what, by name, or else the kind of referral.
 fn gist(table: Table, family: Family) -> Text {
   division = divide(table, family) catch referral { return referral.kind.name }
-  division.shares.map(share => "{share.name} {share.standing} {share.fraction}").sorted().join(", ")
+  division.shares
+    .map(share => "{share.name} {share.standing} {share.fraction} {share.area else -1}")
+    .sorted()
+    .join(", ")
 }
 
 test "the order of entry changes nothing, not even a word" (seed: u64) {
@@ -114,4 +129,39 @@ test "the whole is the least one that gives everyone whole parts" (seed: u64) {
   var common = division.whole
   for share in division.shares { common = common.gcd(share.parts) }
   expect "{common}" == "1"
+}
+
+test "an area changes nothing else in a division, or in a referral" (seed: u64) {
+  var rng = random.new(seed)
+  (table, family) = random_case(edit rng)
+  without = Family { ..family, area: none }
+  var division = divide(table, Family { ..family, area: random_area(edit rng) }) catch referral {
+    expect answer(table, without) == "{referral.kind}: {referral.message}"
+    return
+  }
+
+  division.area = none
+  for edit share in division.shares { share.area = none }
+  expect division == divide(table, without)
+}
+
+test "the square metres are the whole area, and each is within one of the exact share" (seed: u64) {
+  var rng = random.new(seed)
+  (table, family) = random_case(edit rng)
+  area = random_area(edit rng)
+  division = divide(table, Family { ..family, area }) catch _ { return }
+
+  var sum = 0
+  for share in division.shares {
+    metres = share.area else panic("every share has an area")
+    sum += metres
+    expect metres == 0 or share.standing is :inherits
+
+    exact = share.parts.mul(Nat.from_u64(u64(area)))
+    given = division.whole.mul(Nat.from_u64(u64(metres)))
+    expect given.add(division.whole).compare(exact) > 0
+    expect exact.add(division.whole).compare(given) > 0
+  }
+
+  expect sum == area and division.area == area
 }
