@@ -16,6 +16,7 @@ type Family struct {
 	Deceased string   `json:"deceased"` // an ID
 	People   []Person `json:"people,omitempty"`
 	Since    []Event  `json:"since,omitempty"` // later births and deaths, earliest first
+	Area     *int64   `json:"area,omitempty"`  // of the plot, from 1 to 1,000,000,000 square metres; nil if it isn't given
 }
 
 type Person struct {
@@ -85,7 +86,8 @@ func (s *Survival) UnmarshalJSON(data []byte) error {
 
 // A Division has a share for everyone but the deceased, in order of ID. The shares are today's.
 type Division struct {
-	Whole   Parts    `json:"whole"` // the least common denominator of the shares
+	Whole   Parts    `json:"whole"`          // the least common denominator of the shares
+	Area    *int64   `json:"area,omitempty"` // of the plot, in square metres; nil if the family has no Area
 	Shares  []Share  `json:"shares"`
 	Estates []Estate `json:"estates,omitempty"` // the chain of title; nil if the family has no Since
 }
@@ -109,8 +111,9 @@ type Share struct {
 	Name     string   `json:"name"`
 	Standing Standing `json:"standing"`
 	Fraction *big.Rat `json:"fraction"`
-	Parts    Parts    `json:"parts"`   // the same amount, out of the division's Whole
-	Reasons  []Reason `json:"reasons"` // never empty
+	Parts    Parts    `json:"parts"`          // the same amount, out of the division's Whole
+	Area     *int64   `json:"area,omitempty"` // the same in whole square metres, rounded as README.md says; nil if the family has no Area
+	Reasons  []Reason `json:"reasons"`        // never empty
 }
 
 type Standing string

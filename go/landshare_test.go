@@ -51,6 +51,7 @@ func divided(t *testing.T, table []byte, family Family) *Division {
 	if sum.Cmp(division.Whole.Int) != 0 || len(division.Shares) != len(family.People)-1 {
 		t.Errorf("%d shares add up to %v of %v", len(division.Shares), sum, division.Whole)
 	}
+	checkSquareMetres(t, division, family.Area)
 	return division
 }
 

@@ -30,6 +30,7 @@ func TestWideFamily(t *testing.T) {
 		}
 	}
 	expectShare(t, divided(t, valley(t), family), "head397.0", big.NewRat(7, 8*400*397))
+	divided(t, valley(t), withArea(family, 1_000_000_000))
 }
 
 func TestDeepFamily(t *testing.T) {
@@ -43,6 +44,7 @@ func TestDeepFamily(t *testing.T) {
 	}
 	want := new(big.Rat).SetFrac(big.NewInt(7), new(big.Int).Lsh(big.NewInt(8), generations))
 	expectShare(t, divided(t, valley(t), family), parent, want)
+	divided(t, valley(t), withArea(family, 1_000_000_000))
 }
 
 func TestIntermarriedFamily(t *testing.T) {
