@@ -76,6 +76,9 @@ func describe(division *landshare.Division) (lines []string) {
 		amount := "nothing"
 		if share.Standing == landshare.Inherits {
 			amount = fmt.Sprintf("%s (%v of %v parts)", share.Fraction.RatString(), share.Parts, division.Whole)
+			if share.Area != nil {
+				amount += fmt.Sprintf(", %d m²", *share.Area)
+			}
 		}
 		lines = append(lines, label(share.Name, share.ID)+": "+amount)
 		for _, reason := range share.Reasons {

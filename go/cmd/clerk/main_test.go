@@ -63,6 +63,53 @@ Jana (p10): 89/384 (89 of 384 parts)
 	}
 }
 
+func TestAreaIsAddedToEachHeirsLineAndNoOther(t *testing.T) {
+	for _, c := range []struct {
+		family, area string
+		added        map[string]string
+	}{
+		{"family.json", "3200", map[string]string{
+			"Berta (p2): 1/8 (4 of 32 parts)":   ", 400 m²",
+			"Clara (p3): 7/16 (14 of 32 parts)": ", 1400 m²",
+			"Goran (p7): 7/32 (7 of 32 parts)":  ", 700 m²",
+			"Hana (p8): 7/32 (7 of 32 parts)":   ", 700 m²",
+		}},
+		{"family.json", "1", map[string]string{
+			"Berta (p2): 1/8 (4 of 32 parts)":   ", 0 m²",
+			"Clara (p3): 7/16 (14 of 32 parts)": ", 1 m²",
+			"Goran (p7): 7/32 (7 of 32 parts)":  ", 0 m²",
+			"Hana (p8): 7/32 (7 of 32 parts)":   ", 0 m²",
+		}},
+		{"later.json", "7680", map[string]string{
+			"Jana (p10): 89/384 (89 of 384 parts)": ", 1780 m²",
+			"Fenna (p6): 89/384 (89 of 384 parts)": ", 1780 m²",
+			"Goran (p7): 7/32 (84 of 384 parts)":   ", 1680 m²",
+			"Hana (p8): 61/192 (122 of 384 parts)": ", 2440 m²",
+		}},
+		{"widow.json", "500", nil},
+	} {
+		sample, err := os.ReadFile(samples + c.family)
+		if err != nil {
+			t.Fatal(err)
+		}
+		path := filepath.Join(t.TempDir(), "family.json")
+		if err := os.WriteFile(path, append([]byte(`{"area": `+c.area+","), sample[1:]...), 0o600); err != nil {
+			t.Fatal(err)
+		}
+		var without, with strings.Builder
+		wantCode := run([]string{samples + "valley.json", samples + c.family}, &without, &without)
+		code := run([]string{samples + "valley.json", path}, &with, &with)
+
+		want := strings.Split(without.String(), "\n")
+		for at, line := range want {
+			want[at] += c.added[line]
+		}
+		if code != wantCode || with.String() != strings.Join(want, "\n") || strings.Count(with.String(), "m²") != len(c.added) {
+			t.Errorf("%s with %s m²: exited with %d, and printed\n%s", c.family, c.area, code, &with)
+		}
+	}
+}
+
 func TestNothingInAFamilyIsGuessedOrSkipped(t *testing.T) {
 	sample, err := os.ReadFile(samples + "family.json")
 	if err != nil {
