@@ -3,7 +3,7 @@
 import big { Nat }
 import json { Json }
 
-import ./src/area { Area, Holding, square_metres }
+import ./src/area { Area, Holding, are_fair, is_near, square_metres }
 import ./src/case { Case }
 import ./src/explain { Reason, name_exclusions }
 import ./src/family { Family, Life, Member, Person, Tree }
@@ -65,6 +65,10 @@ pub fn divide(table: Table, family: Family) -> Division fails Referral {
   }
 
   claim if succeeds { result.is_held_by_the_living(family) }
+  claim if succeeds { result.area == family.area and result.has_square_metres() }
+  claim if succeeds {
+    every share in result.shares { share.has_metres_only_as_heir() }
+  }
 
   // These speak of the first case, which the claim on `case_of` ties to the table and the family.
   claim if succeeds {
@@ -96,6 +100,9 @@ pub fn divide(table: Table, family: Family) -> Division fails Referral {
 
 // The area comes in only here, once all else is decided.
 fn Division.measure(edit self, area: Area) {
+  proved require @adds_up()
+  claim @area == area and @has_square_metres() and @differs_only_in_area(old self)
+
   holdings = @shares.map(share => Holding { name: share.name, parts: share.parts })
   metres = square_metres(holdings, @whole, area)
   for at, edit share in @shares { share.area = metres[at] }
@@ -132,6 +139,7 @@ fn divide_case(table: Table, case: Case, since: [Event]) -> Division {
   proved require since.is_empty() or (case.held is some(held) and held.equals(1, 1))
   claim if succeeds { result.adds_up() }
   claim if succeeds { result.lists_members(case.tree) }
+  claim if succeeds { result.area is none and result.has_square_metres() }
   claim if succeeds {
     every share in result.shares { share.has_land_only_as_heir() and share.is_explained() }
   }
@@ -230,6 +238,30 @@ spec fn Division.adds_up(self) -> Bool {
 }
 
 spec fn parts_in(shares: [Share]) -> Int { shares.sum(share => share.parts.value()) }
+
+// If the plot has an area, the shares' square metres are just that, and are rounded fairly.
+// Otherwise no share has any.
+spec fn Division.has_square_metres(self) -> Bool {
+  area = @area else return every share in @shares { share.area is none }
+  metres = @shares.map(share => share.area else 0)
+  holdings = @shares.map(share => Holding { name: share.name, parts: share.parts })
+  metres.sum() == area
+    and (every share in @shares {
+      share.area is some(own) and is_near(own, share.parts.value(), @whole.value(), area)
+    })
+    and are_fair(metres, holdings, @whole.value(), area)
+}
+
+spec fn Share.has_metres_only_as_heir(self) -> Bool {
+  if @area is some(metres) { metres == 0 or (metres > 0 and @standing is :inherits) }
+}
+
+spec fn Division.differs_only_in_area(self, other: Division) -> Bool {
+  @whole == other.whole
+    and @estates == other.estates
+    and @shares.size == other.shares.size
+    and every at, share in @shares { share == Share { ..other.shares[at], area: share.area } }
+}
 
 // Everyone but the deceased is listed. The ids rise strictly, so nobody is listed twice.
 spec fn Division.lists_once(self, family: Family) -> Bool {
@@ -341,7 +373,7 @@ spec fn Division.reports(self, plot: Plot, tree: Tree) -> Bool {
 // Two different people with one id never get a division, as `lists_once` says.
 pub proof fn order_of_entry_is_ignored(table: Table, one: Family, other: Family) {
   require one.deceased == other.deceased, is_permutation(one.people, other.people)
-  require identical(one.since, other.since)
+  require identical(one.since, other.since), one.area == other.area
   require every a in one.people {
     every b in one.people { a.id != b.id or a == b }
   }
@@ -351,6 +383,19 @@ pub proof fn order_of_entry_is_ignored(table: Table, one: Family, other: Family)
   }
 
   permutation_sorted(by_id(one.people), by_id(other.people), (a, b) => a.id < b.id)
+}
+
+// With any area or none, a family gets the same referral, or the same division but for the metres.
+pub proof fn area_changes_nothing_else(table: Table, one: Family, other: Family) {
+  require identical(one, Family { ..other, area: one.area })
+  claim if answer(table, one) returns first {
+    if answer(table, other) returns second {
+      match first {
+        :division(own) => second is :division(others) and own.differs_only_in_area(others)
+        :referral(_) => first == second
+      }
+    }
+  }
 }
 
 // However far the fixed shares are reduced, nobody who is due one goes away with nothing.
