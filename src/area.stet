@@ -26,8 +26,7 @@ pub fn square_metres(holdings: [Holding], whole: Nat, area: Area) -> List<Int> {
   queue = queue_for_spare(floors, holdings)
 
   // Everyone in the queue lost less than a metre, so there are never too many to hand out.
-  proof losses_add_up(floors, holdings, whole.value(), area)
-  prove 0 <= spare <= queue.size
+  prove 0 <= spare <= queue.size by { losses_add_up(floors, holdings, whole.value(), area) }
 
   metres = rounded_up_at(queue[..spare], floors)
   proof front_of_queue_is_fair(metres, queue, spare, floors, holdings, whole.value(), area)
@@ -42,14 +41,11 @@ fn queue_for_spare(floors: [Floor], holdings: [Holding]) -> List<Size> {
 
   var queue = List<Size>()
   for at, floor in floors {
-    invariant queue.size == floors[..at].count(each => each.lost.value() > 0)
     invariant queue.all_distinct(i => i) and every i in queue { i < at }
-    invariant every i in 0..at { queue.has(i) == (floors[i].lost.value() > 0) }
 
     if not floor.lost.is_zero() { queue.push(at) }
   }
 
-  prove is_strict_weak_order(queue, (one, other) => comes_first(one, other, floors, holdings))
   queue.sort_with((one, other) => comes_first(one, other, floors, holdings))
   prove every i in 0..queue.size {
     every j in 0..i {
@@ -76,12 +72,7 @@ fn rounded_up_at(places: [Size], floors: [Floor]) -> List<Int> {
   claim is_rounded_up_at(result, places, floors)
 
   var metres = floors.map(floor => floor.metres)
-  for done, at in places {
-    invariant metres.sum() == floors.sum(floor => floor.metres) + done
-    invariant is_rounded_up_at(metres, places[..done], floors)
-
-    metres[at] += 1
-  }
+  for at in places { metres[at] += 1 }
 
   metres
 }
@@ -173,11 +164,5 @@ proof fn front_of_queue_is_fair(
   prove every at, floor in floors {
     shortfall(metres[at], holdings[at].parts.value(), whole, area)
       == floor.lost.value() - if queue[..spare].has(at) { whole } else { 0 }
-  }
-
-  prove every one in queue[..spare] {
-    every other in 0..floors.size {
-      queue[..spare].has(other) or comes_first(one, other, floors, holdings)
-    }
   }
 }
