@@ -7,7 +7,9 @@ fn measured(sketch: Str, area: Area) -> List<Int> {
     Holding { name, parts: Nat.parse_decimal(parts else "") else panic("the test wrote a number") }
   })
 
-  square_metres(holdings, sum_of(holdings.map(holding => holding.parts)), area)
+  whole = sum_of(holdings.map(holding => holding.parts))
+  if whole.is_zero() { panic("the test gave someone a part") }
+  square_metres(holdings, whole, area)
 }
 
 test "shares that come out whole aren't rounded" {
