@@ -38,3 +38,49 @@ valley table, and the worst come first.
    bytes, so "Zed" comes before "de Wit" and "Émile". This is the open question in NOTES.md.
 
 Undated marriages were tried too. They work as README.md says, and the owner has accepted that limit.
+
+## 2027-01-06, again, at 12e31f4
+**One small bug, in wording. No share was found to be wrong.**
+
+### The bug
+**Some names that differ only in case or in spacing aren't told apart.**
+- Input: the valley table and family.json, with Goran renamed "Işık" and Hana "IŞIK". Or rename them
+  "Mary Ann" and "MaryAnn".
+- Right answer: Dario's portion "passes down to Işık (p7) and IŞIK (p8)", as it does for "Isik" and
+  "ISIK". NOTES.md says that explanations add the id to a shared name, and that names are the same "if
+  they differ only in case, in spacing or in how an accent was typed".
+- What it did: "passes down to Işık and IŞIK", and "passes down to Mary Ann and MaryAnn", with no ids.
+  "İpek" and "ipek", and "山田 太郎" and "山田太郎", get none either.
+
+### What was tried
+This looked where the review above didn't, through the Go package or `clerk`, on a release build.
+- Explanations: 60,000 made-up cases against a new model. Every reason's words, rule, amount and
+  estate agreed, with none missing or extra. So did the rules, people and estate that referrals name.
+  Exclusions went back as a conflict only where they had a circle.
+- Big numbers: 5,000 tables whose shares had thousands of digits, many at the edges of 64-bit words.
+  All the fractions were exact and in lowest terms.
+- Every Unicode character as a name and in an id, which all came back unchanged. About 40 odd tables
+  and families, such as nulls, extreme ranks, a million nested brackets and the two files swapped.
+- In a host: the race detector, strict cgo checks, profiling signals, a 128 KB stack, and a division
+  saved as JSON and read back. A call that ran out of memory gave an error, and the next one worked.
+- Time: 200 siblings who inherit from each other in turn, ten intermarried generations of 80, and
+  1,000 chained exclusions each took under 2 s.
+
+### For the owner to decide
+These are in addition to the five above. None breaks README.md or NOTES.md, but the first four move
+land with no warning. They use the valley table.
+
+1. **A relative who is entered twice gets two shares.** In family.json, add a second Clara with the id
+   p10 and the same parents. The two have 7/12 together, where she should have 7/16, and Goran and Hana
+   fall from 7/32 to 7/48. Should the same name with the same parents go back to the clerk?
+2. **A birth may be listed after the death of the child's only parent.** In later.json, swap Jana's
+   birth and Clara's death. Jana falls from 89/384 to 19/384. The library can't tell a mother from a
+   father, so this may be a slip or item 2 above. Should the clerk have to confirm it?
+3. **A service that decodes a `Family` itself loses a misspelled field.** Write Emil's `facts` as
+   `fact`, and pass family.json through `json.Unmarshal` and `Divide`. Though disinherited, he has 7/24.
+   README.md warns of this. Should the Go type refuse it?
+4. **Two conditions that can't both be met switch an exclusion off.** Give E1 both `at_least` 1 and
+   `at_most` 0 of "spouses", as two conditions. A Clara who has renounced keeps 7/16. The same limits
+   in one condition are refused. This is the other half of item 4 above.
+5. **A service that uses `go mod vendor` doesn't build.** It stops with "lib/landshare.h: No such file
+   or directory". README.md's `replace` works without vendoring. Does the registry's service vendor?
