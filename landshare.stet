@@ -15,7 +15,8 @@ import ./src/plot { Plot, total }
 import ./src/referral { Referral }
 import ./src/rules { Exclusion, FixedShare, Table }
 import ./src/since {
-  Event, check_events, dead_after, has_died_after, is_alive_after, is_tree_after, tree_after,
+  Event, check_events, dead_after, has_died_after, has_facts_in_place, is_alive_after,
+  is_tree_after, tree_after,
 }
 import ./src/title { Estate, Title, title_today }
 
@@ -68,6 +69,11 @@ pub fn divide(table: Table, family: Family) -> Division fails Referral {
   claim if succeeds { result.area == family.area and result.has_square_metres() }
   claim if succeeds {
     every share in result.shares { share.has_metres_only_as_heir() }
+  }
+
+  // Nothing is divided if a fact was entered where it could never count.
+  claim if succeeds {
+    every person in family.people { has_facts_in_place(person, family.deceased, family.since) }
   }
 
   // These speak of the first case, which the claim on `case_of` ties to the table and the family.

@@ -31,6 +31,20 @@ spec fn facts_after(done: Int, since: [Event], person: Person) -> [Text] {
   death.facts.get(person.id) else []
 }
 
+// Whether each fact about a person is for the death of someone else, after the person's birth.
+pub spec fn has_facts_in_place(person: Person, first_deceased: Str, since: [Event]) -> Bool {
+  (person.facts.is_empty() or (person.id != first_deceased and is_born_by(0, since, person.id)))
+    and every index, event in since {
+      if event.facts.get(person.id) is some(facts) and not facts.is_empty() {
+        event.died != person.id and is_born_by(index, since, person.id)
+      }
+    }
+}
+
+spec fn is_born_by(done: Int, since: [Event], id: Str) -> Bool {
+  every index, event in since { index < done or event.born != id }
+}
+
 // Whether each member has the life and the facts that were entered for that point in the list.
 pub spec fn is_tree_after(done: Int, since: [Event], tree: Tree) -> Bool {
   every member in tree.members {

@@ -23,7 +23,7 @@ pub fn random_family(edit rng: Rng) -> Family {
     }
 
     for fact in facts {
-      if rng.chance(0.25) { person.facts.push(fact) }
+      if rng.chance(0.25) and at != deceased { person.facts.push(fact) }
     }
 
     if at > 0 {
@@ -58,6 +58,7 @@ pub fn random_later_case(edit rng: Rng) -> (Table, Family) {
     has_young_parent = family.since.any(event => person.parents.any(id => event.born == id))
     if is_after_deceased and (has_young_parent or rng.chance(0.15)) {
       person.survived = true
+      person.facts = []
       family.since.push(Event { born: person.id })
     }
 
@@ -73,7 +74,13 @@ pub fn random_later_case(edit rng: Rng) -> (Table, Family) {
 
     birth = family.since.find_where(event => event.born == person.id)
     earliest = if birth is some(at) { at + 1 } else { 0 }
-    family.since.insert(earliest + rng.below(family.since.size - earliest + 1), death)
+    place = earliest + rng.below(family.since.size - earliest + 1)
+    for id in death.facts.keys() {
+      is_unborn = family.since[place..].any(event => event.born == id)
+      if id == person.id or is_unborn { death.facts[id] = [] }
+    }
+
+    family.since.insert(place, death)
   }
 
   (table, family)

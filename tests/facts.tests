@@ -1,9 +1,12 @@
 // Where a fact may be entered. One that could never count sends the family back.
 
+import random
+
 import ../landshare { divide }
 import ../src/family { Family }
 import ../src/rules
 import ../src/sketch { events_of }
+import ./cases { random_later_case }
 
 const valley: [u8] = embed "../samples/valley.json"
 const anton: [u8] = embed "../samples/family.json"
@@ -64,4 +67,34 @@ test "an empty list counts as no facts" {
 
 test "a fact about someone who died earlier counts" {
   expect verdict(with_own_fact(anton, "p4", "disinherited")) == "Berta 1/8, Clara 7/8"
+}
+
+// `id` is the only person who may have a fact in the wrong place.
+fn is_refused(table: rules.Table, entered: Family, id: Str) -> Bool {
+  _ = divide(table, entered) catch referral {
+    if referral.kind is not :invalid_family { return false }
+    expect referral.people == [id] and referral.message.contains(`"red"`)
+    return true
+  }
+
+  false
+}
+
+test "a death takes facts about everyone else who has been born, and nobody else" (seed: u64) {
+  var rng = random.new(seed)
+  (table, sound) = random_later_case(edit rng)
+  at = rng.below(sound.people.size)
+  id = sound.people[at].id
+
+  var is_born = not sound.since.any(event => event.born == id), entered = copy sound
+  entered.people[at].facts = ["red"]
+  expect is_refused(table, entered, id) == (id == sound.deceased or not is_born)
+
+  for index, event in sound.since {
+    if event.born == id { is_born = true }
+    if event.died is none { continue }
+    entered = copy sound
+    entered.since[index].facts[id] = ["red"]
+    expect is_refused(table, entered, id) == (event.died == id or not is_born)
+  }
 }
