@@ -17,6 +17,7 @@ The ticket on square metres leaves these open. Each has the answer that the libr
 8. Whether someone survived is never guessed, in Stet or in Go.
 9. Giving an area never changes anyone's fraction or standing.
 10. Only someone who holds land has any square metres.
+11. A family always goes back to the clerk if it gives a fact, for any death, about the person who died then or about someone not yet born then.
 
 ## Other rules
 - A family goes back to the clerk if two people share an id, an id is blank, a link names nobody, someone is their own ancestor or spouse, or the deceased is missing or entered as a survivor.

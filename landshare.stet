@@ -15,8 +15,8 @@ import ./src/plot { Plot, total }
 import ./src/referral { Referral }
 import ./src/rules { Exclusion, FixedShare, Table }
 import ./src/since {
-  Event, check_events, dead_after, has_died_after, has_facts_in_place, is_alive_after,
-  is_tree_after, tree_after,
+  Event, check_events, check_facts_in_place, dead_after, has_died_after, has_facts_in_place,
+  is_alive_after, is_tree_after, tree_after,
 }
 import ./src/title { Estate, Title, title_today }
 
@@ -126,6 +126,10 @@ fn case_of(table: Table, family: Family) -> Case {
     family.since.is_empty() or (result.held is some(held) and held.equals(1, 1))
   }
 
+  claim if succeeds {
+    every person in family.people { has_facts_in_place(person, family.deceased, family.since) }
+  }
+
   // Nothing past this line can see the order in which the people were entered.
   people = by_id(family.people)
   tree = Tree.new(family.deceased, people)
@@ -134,6 +138,7 @@ fn case_of(table: Table, family: Family) -> Case {
   // A slip in the table comes first, since it could make a good fact look unknown.
   table.check()
   check_events(family.since, tree, table)
+  check_facts_in_place(family.since, tree)
   held = if family.since.is_empty() { none } else { Fraction.one() }
   Case.new(table, tree_after(0, family.since, tree.deceased, tree), held)
 }

@@ -35,10 +35,14 @@ spec fn facts_after(done: Int, since: [Event], person: Person) -> [Text] {
 pub spec fn has_facts_in_place(person: Person, first_deceased: Str, since: [Event]) -> Bool {
   (person.facts.is_empty() or (person.id != first_deceased and is_born_by(0, since, person.id)))
     and every index, event in since {
-      if event.facts.get(person.id) is some(facts) and not facts.is_empty() {
-        event.died != person.id and is_born_by(index, since, person.id)
+      if event.facts.get(person.id) is some(facts) {
+        facts.is_empty() or can_count(person.id, index, since)
       }
     }
+}
+
+spec fn can_count(id: Str, index: Int, since: [Event]) -> Bool {
+  since.get(index) is some(event) and event.died != id and is_born_by(index, since, id)
 }
 
 spec fn is_born_by(done: Int, since: [Event], id: Str) -> Bool {
@@ -158,4 +162,70 @@ fn check_children_come_later(born_at: Map<Size, Size>, tree: Tree) {
       )
     }
   }
+}
+
+// Refuses a fact that could never count, since the clerk must have meant it for another estate.
+// `since` has passed `check_events`.
+pub fn check_facts_in_place(since: [Event], tree: Tree) fails Referral {
+  claim if succeeds {
+    every member in tree.members { has_facts_in_place(member.person, tree.deceased_id(), since) }
+  }
+
+  born_at = births_by_id(since)
+  for at, member in tree.members {
+    invariant every i in 0..at {
+      person = tree.members[i].person
+      person.facts.is_empty() or (i != tree.deceased and not born_at.has(person.id))
+    }
+
+    check_can_count(member.person.facts, at, tree.deceased, born_at.has(member.person.id), tree)
+  }
+
+  for index, event in since {
+    invariant every i in 0..index {
+      every id, facts in since[i].facts { facts.is_empty() or can_count(id, i, since) }
+    }
+
+    ids = event.facts.keys().sorted()
+    for done, id in ids {
+      invariant every other in ids[..done] {
+        event.facts[other].is_empty() or can_count(other, index, since)
+      }
+
+      deceased = subject_of(event, index, tree)
+      is_unborn = born_at.get(id) is some(birth) and birth >= index
+      check_can_count(event.facts[id], find(id, tree), deceased, is_unborn, tree)
+    }
+  }
+}
+
+// Returns each birth's place in the list.
+fn births_by_id(since: [Event]) -> Map<Text, Size> {
+  claim every index, event in since {
+    if event.born is some(id) { result.get(id) is some(birth) and birth >= index }
+  }
+
+  var born_at = Map<Text, Size>()
+  for index, event in since {
+    if event.born is some(id) { born_at[id] = index }
+  }
+
+  born_at
+}
+
+// `facts` are about the person at `at`, for the estate of the one at `deceased`.
+fn check_can_count(facts: [Text], at: Size, deceased: Size, is_unborn: Bool, tree: Tree) {
+  claim succeeds == (facts.is_empty() or (at != deceased and not is_unborn))
+
+  fact = facts.first() else return
+  if at == deceased { fail misplaced(fact, at, "their own estate", tree) }
+  if is_unborn {
+    fail misplaced(fact, at, "{tree.labels([deceased])}'s estate, but wasn't born yet", tree)
+  }
+}
+
+fn misplaced(fact: Str, at: Size, problem: Str, tree: Tree) -> Referral {
+  advice = "A fact about {tree.estate_name()} belongs on the relative's own entry, and one about a "
+    + "later estate belongs with that death in \"since\""
+  refusal(at, "is entered as \"{fact}\" for {problem}. {advice}", tree)
 }

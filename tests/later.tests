@@ -149,11 +149,10 @@ test "a list that can't have happened is refused" {
 
 test "the first estate is named too, even if only births follow it" {
   expect chain(divided(anton("born p6"))) == [antons_estate]
-  expect divided(anton("born p3; born p6; born p5; born p9; born p7; born p8")) fails Referral {
-    kind: :no_heir,
-    estate: "p1",
-    ..,
-  }
+
+  var entered = anton("born p3; born p6; born p5; born p9; born p7; born p8")
+  entered.people[4].facts = []  // Emil can't be disinherited before he is born.
+  expect divided(entered) fails Referral { kind: :no_heir, estate: "p1", .. }
 }
 
 fn answer_with(since: Str) -> Text {
