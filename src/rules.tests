@@ -1,3 +1,5 @@
+import random
+
 const valid = `
   {
     "facts": ["renounced"],
@@ -79,4 +81,60 @@ test "a table of the wrong form is refused, with the place" {
 test "a condition includes both of its limits" {
   count = each(0..5)
   expect Condition { group: "g", at_least: 2, at_most: 3 }.allows(count) == (count is 2 | 3)
+}
+
+fn is_accepted(table: Table) -> Bool {
+  table.check() catch e {
+    expect e.kind == :invalid_table
+    return false
+  }
+
+  true
+}
+
+test "a group is accepted just if someone could have the facts for it" {
+  choices: List<List<Text>> = [[], ["red"], ["blue"], ["red", "blue"], ["blue", "red", "red"]]
+  group = Group { path: [:anyone], having: choices[each(0..5)], lacking: choices[each(0..5)] }
+  var table = read(valid)
+  table.facts += ["red", "blue"]
+  table.groups[each("renouncers", "unused")] = group
+  expect is_accepted(table) == choices.any(facts => {
+    group.having.all(fact => facts.has(fact)) and not group.lacking.any(fact => facts.has(fact))
+  })
+}
+
+// Tries every number of survivors in the group, with every number of them eligible.
+fn could_be_met(when: [Condition], group: Str) -> Bool {
+  own = when.filter(condition => condition.group == group)
+  for surviving in 0..5 {
+    for eligible in 0..=surviving {
+      if own.all(one => one.allows(if one.counts_excluded { surviving } else { eligible })) {
+        return true
+      }
+    }
+  }
+
+  false
+}
+
+test "a rule of any kind is accepted just if some counts would meet its conditions" (seed: u64) {
+  var rng = random.new(seed), when = List<Condition>()
+  for _ in 0..rng.between(2, 5) {
+    at_least = rng.below(4)
+    when.push(Condition {
+      group: if rng.chance(0.7) { "spouses" } else { "renouncers" },
+      at_least,
+      at_most: if at_least == 0 or rng.chance(0.5) { at_least + rng.below(2) } else { none },
+      counts_excluded: rng.chance(0.5),
+    })
+  }
+
+  var table = read(valid)
+  match rng.below(3) {
+    0 => table.exclusions[0].when = when
+    1 => table.fixed_shares[0].when = when
+    else => table.remainders[0].when = when
+  }
+
+  expect is_accepted(table) == (could_be_met(when, "spouses") and could_be_met(when, "renouncers"))
 }

@@ -93,6 +93,7 @@ pub fn random_table(edit rng: Rng) -> Table {
     while rng.chance(0.3) { group.path.push(pick(edit rng, Step.all)) }
     if rng.chance(0.2) { group.having.push(pick(edit rng, facts)) }
     if rng.chance(0.2) { group.lacking.push(pick(edit rng, facts)) }
+    if group.lacking == group.having { group.lacking = [] }
     table.groups[name] = group
   }
 
@@ -140,15 +141,27 @@ fn random_scope(edit rng: Rng) -> (Text, List<Condition>) {
   var when = List<Condition>()
   while rng.chance(0.35) {
     at_least = rng.below(3)
-    when.push(Condition {
+    condition = Condition {
       group: pick(edit rng, group_names),
       at_least,
       at_most: if at_least == 0 or rng.chance(0.3) { at_least + rng.below(2) } else { none },
       counts_excluded: rng.chance(0.2),
-    })
+    }
+
+    if when.all(other => leaves_room(other, condition) and leaves_room(condition, other)) {
+      when.push(condition)
+    }
   }
 
   (pick(edit rng, group_names), when)
+}
+
+// A table is refused unless each upper limit in a rule leaves room for each lower one.
+fn leaves_room(upper: Condition, lower: Condition) -> Bool {
+  most = upper.at_most else return true
+  upper.group != lower.group
+    or lower.at_least <= most
+    or (lower.counts_excluded and not upper.counts_excluded)
 }
 
 fn pick<T: Copy>(edit rng: Rng, items: [T]) -> T {
