@@ -18,6 +18,7 @@ The ticket on square metres leaves these open. Each has the answer that the libr
 9. Giving an area never changes anyone's fraction or standing.
 10. Only someone who holds land has any square metres.
 11. A family always goes back to the clerk if it gives a fact, for any death, about the person who died then or about someone not yet born then.
+12. A table always goes back to the clerk if a group has one fact in both `having` and `lacking`, or a rule has two conditions on one group where one's `at_least` is above the other's `at_most`, unless only the `at_least` one counts the excluded.
 
 ## Other rules
 - A family goes back to the clerk if two people share an id, an id is blank, a link names nobody, someone is their own ancestor or spouse, or the deceased is missing or entered as a survivor.
@@ -27,7 +28,6 @@ The ticket on square metres leaves these open. Each has the answer that the libr
 - So does one whose `area` is `null`, or is written with a point or an exponent, even as `3200.0`. A clerk's `3.000` could mean three thousand.
 - The service's own `json.Unmarshal` into a Go `Family` isn't strict, since its records may have other fields. Only `DivideJSON` refuses a misspelled or repeated one.
 - A table is refused for an unknown field, group or fact, a repeated rule id, a share that's 0 or above 1, or a condition that sets no limit or can never be met.
-- A group with one fact in both `having` and `lacking`, or two conditions that can't both be met, is accepted, and an exclusion that uses one never applies.
 - A circle of exclusions can be a conflict even if just one outcome fits it. The table can avoid that with `counts_excluded`.
 - A conflict is reported only if it arises in the family at hand. A tie between remainder rules doesn't matter if the fixed shares leave nothing.
 - Only the first problem that's found is reported. All of `since` is checked before any estate is divided.

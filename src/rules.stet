@@ -90,6 +90,13 @@ pub fn Table.check(self) fails Referral {
         "The group \"{name}\" uses the fact \"{fact}\", which the table doesn't list.",
       )
     }
+
+    if group.having.first_where(fact => group.lacking.has(fact)) is some(fact) {
+      fail invalid(
+        [],
+        "The group \"{name}\" has the fact \"{fact}\" in both \"having\" and \"lacking\".",
+      )
+    }
   }
 
   var ids = Set<Text>()
@@ -117,6 +124,22 @@ fn Table.check_rule(self, id: Str, group: Str, when: [Condition], edit ids: Set<
       fail invalid([id], "Rule {id} has a condition that can never be met.")
     }
   }
+
+  if when.first_where(one => when.any(other => one.rules_out(other))) is some(one) {
+    fail invalid(
+      [id],
+      "Rule {id} has two conditions on \"{one.group}\" that can never both be met.",
+    )
+  }
+}
+
+// Whether this condition's upper limit is too low for the other to be met.
+fn Condition.rules_out(self, other: Condition) -> Bool {
+  most = @at_most else return false
+
+  // If only the other counts the excluded, they could make up the difference.
+  if other.counts_excluded and not @counts_excluded { return false }
+  other.at_least > most and other.group == @group
 }
 
 fn Table.check_group(self, rule_id: Str, group: Str) {
