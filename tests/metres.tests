@@ -1,8 +1,10 @@
 // Worked cases of a plot with an area, from the family's JSON to the answer.
 
 import ../landshare { Division, divide, divide_json }
-import ../src/family
+import ../src/area { Area }
+import ../src/family { Family }
 import ../src/rules
+import ../src/sketch { family_of }
 
 const valley: [u8] = embed "../samples/valley.json"
 const hill: [u8] = embed "../samples/hill.json"
@@ -61,6 +63,33 @@ test "shares that don't come out whole still add up to the area" {
 
   // Goran and Hana each have 3.5, and tie for the last metre.
   expect metres(divided(with_area(anton, "16"))) == "Berta 2, Clara 7, Goran 4, Hana 3"
+}
+
+test "so they do after later deaths" {
+  expect metres(divided(with_area(later, "1000"))) == "Jana 232, Fenna 232, Goran 219, Hana 317"
+}
+
+fn measured(sketch: Str, area: Area) -> Text {
+  metres(divide(rules.read(valley), Family { ..family_of(sketch), area }))
+}
+
+test "equal branches get equal square metres" {
+  var sketch = "Anton; Ada <Anton; Bo <Anton !dead; Cy <Anton !dead"
+  for n in 0..6 { sketch += "; B{n} <Bo; C{n} <Cy" }
+
+  (area, fourth) = each((999, 55), (1000, 56))
+  expect measured(sketch, area)
+    == "Ada 333, B0 56, B1 56, B2 56, B3 {fourth}, B4 55, B5 55, "
+      + "C0 56, C1 56, C2 56, C3 55, C4 55, C5 55"
+}
+
+test "someone who descends from two of the children is a branch alone" {
+  // Each of the four has exactly 1.5, so bo's two have 3 and so do cy's. ab has exactly 3.
+  sketch = "ed; bo <ed !dead; cy <ed !dead; ab <bo <cy; b1 <bo; b2 <bo; c1 <cy; c2 <cy"
+  expect measured(sketch, 9) == "ab 3, b1 2, b2 1, c1 2, c2 1"
+
+  // Now ab has 3.67, and doesn't keep either branch from a metre that's left.
+  expect measured(sketch, 11) == "ab 3, b1 2, b2 2, c1 2, c2 2"
 }
 
 test "any other area is refused, with what's allowed" {
