@@ -1,10 +1,7 @@
 # Notes
 
 ## Open questions
-The ticket on square metres leaves these open. Each has the answer that the library gives today.
-
-- **Who gets the odd square metres when a share isn't a whole number of them?** None of the ticket's cases has this, though most real plots will. Rounding each share alone would lose or invent land, against rule 1: three equal heirs of 100 m² would have 99. So each share is rounded down, and the metres left over go one each to those who lost the most by that. Equal heirs can then differ by 1 m², equal branches by more, and an heir to less than 1 m² may have 0. Rules 5 and 6 hold of the fractions, which stay exact. The answer doesn't mark a figure as rounded.
-- **Who comes first if two lost the same?** The name that sorts first, byte by byte, and then the id. Names come first because a service may number the relatives as they're entered, which mustn't move land (rule 3). It can still move 1 m² between two with the very same name. No rule of the table is behind this choice, so the registry may want another.
+None.
 
 ## What must always hold
 1. The shares add up to exactly the whole plot, with nothing rounded away. All that a person held at their death passes on, so the living hold all of it. If the plot has an area, the shares' square metres add up to exactly that.
@@ -19,6 +16,7 @@ The ticket on square metres leaves these open. Each has the answer that the libr
 10. Only someone who holds land has any square metres.
 11. A family always goes back to the clerk if it gives a fact, for any death, about the person who died then or about someone not yet born then.
 12. A table always goes back to the clerk if a group has one fact in both `having` and `lacking`, or a rule has two conditions on one group where one's `at_least` is above the other's `at_most`, unless only the `at_least` one counts the excluded.
+13. Every person and every branch is less than 1 m² from their exact share. README.md says what a branch is for this purpose. Rules 5 and 6 hold of the fractions, which stay exact.
 
 ## Other rules
 - A family goes back to the clerk if two people share an id, an id is blank, a link names nobody, someone is their own ancestor or spouse, or the deceased is missing or entered as a survivor.
@@ -39,5 +37,6 @@ The ticket on square metres leaves these open. Each has the answer that the libr
 - The dead are reported as not surviving, even if an exclusion names them. With `descendants_too`, it still bars their line.
 - With any `since`, even one of births alone, the answer has `estates`, and reasons and referrals name the first estate too. A referral's amounts are fractions of the whole plot.
 - "No rule in the table gives" and "did not survive" are only said of the first estate. Every other reason is given for each estate that it applies to, in the order of the deaths.
+- Names come before ids in the queue for odd square metres, because a service may number the relatives as they're entered. Other ids can still move 1 m² between two with the very same name.
 - Explanations add a person's id to a name that someone else has too, and use the id for a blank name. Names count as the same if they differ only in case, in spacing or in how an accent was typed.
 - `clerk` prints a line break or other control character in what was entered as an escape, such as `\n`. It exits with 1 for a referral, and with 2 for other trouble, such as an answer that it can't write in full.

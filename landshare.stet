@@ -3,7 +3,8 @@
 import big { Nat }
 import json { Json }
 
-import ./src/area { Area, Holding, are_fair, is_near, square_metres }
+import ./src/area { Area, Holding, are_branches_near, are_fair, is_near, square_metres }
+import ./src/branches { branch_of, branches_of }
 import ./src/case { Case }
 import ./src/explain { Reason, name_exclusions }
 import ./src/family { Family, Life, Member, Person, Tree }
@@ -66,7 +67,7 @@ pub fn divide(table: Table, family: Family) -> Division fails Referral {
   }
 
   claim if succeeds { result.is_held_by_the_living(family) }
-  claim if succeeds { result.area == family.area and result.has_square_metres() }
+  claim if succeeds { result.area == family.area }
   claim if succeeds {
     every share in result.shares { share.has_metres_only_as_heir() }
   }
@@ -85,6 +86,8 @@ pub fn divide(table: Table, family: Family) -> Division fails Referral {
     result.has_lawful_heirs(family.since, table, case_of(table, family))
   }
 
+  claim if succeeds { result.has_square_metres(case_of(table, family).tree) }
+
   spec is_one_estate = family.since.is_empty()
   claim if succeeds and is_one_estate { result.follows_exclusions(table, case_of(table, family)) }
   claim if succeeds and is_one_estate { result.has_due_amounts(table, case_of(table, family)) }
@@ -99,17 +102,23 @@ pub fn divide(table: Table, family: Family) -> Division fails Referral {
     }
   }
 
-  var division = divide_case(table, case_of(table, family), family.since)
-  if family.area is some(area) { division.measure(area) }
+  first = case_of(table, family)
+  var division = divide_case(table, first, family.since)
+  if family.area is some(area) { division.measure(area, first.tree) }
   division
 }
 
-// The area comes in only here, once all else is decided.
-fn Division.measure(edit self, area: Area) {
+// The area comes in only here, once all else is decided. `tree` is the family at the first death.
+fn Division.measure(edit self, area: Area, tree: Tree) {
   proved require @adds_up()
-  claim @area == area and @has_square_metres() and @differs_only_in_area(old self)
+  claim @area == area and @has_square_metres(tree) and @differs_only_in_area(old self)
 
-  holdings = @shares.map(share => Holding { name: share.name, parts: share.parts })
+  branches = branches_of(tree)
+  holdings = @shares.map(share => {
+    at = tree.place_of(share.id) else panic("each share is a member's")
+    Holding { name: share.name, parts: share.parts, branch: branches[at] }
+  })
+
   metres = square_metres(holdings, @whole, area)
   for at, edit share in @shares { share.area = metres[at] }
 
@@ -150,7 +159,7 @@ fn divide_case(table: Table, case: Case, since: [Event]) -> Division {
   proved require since.is_empty() or (case.held is some(held) and held.equals(1, 1))
   claim if succeeds { result.adds_up() }
   claim if succeeds { result.lists_members(case.tree) }
-  claim if succeeds { result.area is none and result.has_square_metres() }
+  claim if succeeds { result.area is none and result.has_square_metres(case.tree) }
   claim if succeeds {
     every share in result.shares { share.has_land_only_as_heir() and share.is_explained() }
   }
@@ -252,15 +261,21 @@ spec fn parts_in(shares: [Share]) -> Int { shares.sum(share => share.parts.value
 
 // If the plot has an area, the shares' square metres are just that, and are rounded fairly.
 // Otherwise no share has any.
-spec fn Division.has_square_metres(self) -> Bool {
+spec fn Division.has_square_metres(self, tree: Tree) -> Bool {
   area = @area else return every share in @shares { share.area is none }
   metres = @shares.map(share => share.area else 0)
-  holdings = @shares.map(share => Holding { name: share.name, parts: share.parts })
+  holdings = @shares.map(share => share.holding_in(tree))
   metres.sum() == area
+    and (every share in @shares { tree.place_of(share.id) is not none })
     and (every share in @shares {
       share.area is some(own) and is_near(own, share.parts.value(), @whole.value(), area)
     })
+    and are_branches_near(metres, holdings, @whole.value(), area)
     and are_fair(metres, holdings, @whole.value(), area)
+}
+
+spec fn Share.holding_in(self, tree: Tree) -> Holding {
+  Holding { name: @name, parts: @parts, branch: branch_of(tree.place_of(@id) else 0, tree) }
 }
 
 spec fn Share.has_metres_only_as_heir(self) -> Bool {

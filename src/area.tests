@@ -1,11 +1,15 @@
 import ./plot { sum_of }
 
-// Reads entries such as "al=1 bo=2", which give each person's parts.
+// Reads entries such as "al=1 bo=2,cy=2", which give each person's parts. Commas join a branch.
 fn measured(sketch: Str, area: Area) -> List<Int> {
-  holdings = sketch.words().map(word => {
-    (name, parts) = word.cut('=')
-    Holding { name, parts: Nat.parse_decimal(parts else "") else panic("the test wrote a number") }
-  })
+  var holdings = List<Holding>()
+  for branch, members in sketch.words().list() {
+    for member in members.split(',') {
+      (name, digits) = member.cut('=')
+      parts = Nat.parse_decimal(digits else "") else panic("the test wrote a number")
+      holdings.push(Holding { name, parts, branch })
+    }
+  }
 
   whole = sum_of(holdings.map(holding => holding.parts))
   if whole.is_zero() { panic("the test gave someone a part") }
@@ -44,6 +48,17 @@ test "the smallest difference counts, however many parts there are" {
   expect measured("al={huge}0 bo={huge}1", max_area - 1) == [499_999_999, 500_000_000]
 }
 
+test "a branch is brought up before anyone who lost more is served" {
+  // These are exactly 0.5 each, and then 0.25 each in a branch that's due 1.
+  expect measured("al=2 bo=2 cy=1,di=1,ed=1,flo=1", 2) == [1, 0, 1, 0, 0, 0]
+}
+
+test "a branch takes at most one of the metres that are left" {
+  // These are exactly 0.45 each in the branch, and 0.37 each outside it.
+  expect measured("al=27,bo=27 cy=22 di=22 ed=22", 2) == [1, 0, 1, 0, 0]
+}
+
+// Here everyone is a branch alone, and tests/branches.tests has the model for larger branches.
 // The slow model hands out one metre at a time, to whoever is furthest short of their exact share.
 test "it agrees with a slow model" (entries: List<(Bool, u8)>, size: u8) {
   area = Int(size) + 1
