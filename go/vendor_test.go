@@ -61,3 +61,21 @@ func TestVendoredServiceRunsTheReadmesExample(t *testing.T) {
 		t.Errorf("got %q", got)
 	}
 }
+
+// With the very same files, a vendored build gives the same answers.
+func TestVendoringKeepsAllThatStetBuilt(t *testing.T) {
+	service := vendoredService(t, `package main; import _ "landshare"; func main() {}`)
+	err := filepath.WalkDir("lib", func(path string, entry os.DirEntry, err error) error {
+		if err != nil || entry.IsDir() {
+			return err
+		}
+		vendored, err := os.ReadFile(filepath.Join(service, "vendor", "landshare", path))
+		if err != nil || string(vendored) != read(t, path) {
+			t.Errorf("%s isn't vendored as it was built", path)
+		}
+		return nil
+	})
+	if err != nil {
+		t.Fatal(err)
+	}
+}
