@@ -7,16 +7,17 @@ import "C"
 
 import (
 	"bytes"
-	_ "embed"
+	"embed"
 	"fmt"
 	"runtime"
 	"unsafe"
 )
 
-// Go's cache doesn't look at an archive in LDFLAGS, so this is how it notices a new build.
+// Go only counts the files in lib/ as part of this package if they're embedded. That makes
+// `go mod vendor` copy them, and Go's cache notice a new build. The linker drops the unused copy.
 //
-//go:embed lib/liblandshare.a
-var _ string
+//go:embed lib
+var _ embed.FS
 
 // call runs one case on a heap of its own, so that calls share nothing.
 func call(table, family []byte) ([]byte, error) {
