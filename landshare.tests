@@ -70,6 +70,21 @@ test "so is the sample with later deaths" {
   expect divide_json(valley, later_family).starts_with(`{"division":{"whole":"384",`)
 }
 
+fn with_grandchildren_named(goran: Str, hana: Str) -> Text {
+  divide_json(valley, sample_family.replace("Goran", goran).replace("Hana", hana))
+}
+
+test "explanations tell namesakes apart, whatever the spacing or the kind of i" {
+  (one, other) =
+    each(("Işık", "IŞIK"), ("Mary Ann", "MaryAnn"), ("İpek", "ipek"), ("山田 太郎", "山田太郎"))
+
+  expect with_grandchildren_named(one, other).contains("passes down to {one} (p7) and {other} (p8)")
+}
+
+test "an accent makes a different name" {
+  expect with_grandchildren_named("Rene", "René").contains("passes down to Rene and René under")
+}
+
 test "what can't be read comes back as a referral" {
   expect divide_json("", "\{}").starts_with(`{"referral":{"kind":"invalid_table"`)
 
