@@ -51,11 +51,16 @@ fn retype(name: Str, edit rng: Rng) -> Text {
     ways: List<Text> = match letter {
       'a' => ["a", "A"]
       'é' => ["é", "É", "e\u{301}", "E\u{301}"]
-      ' ' => [" ", "  ", "\t", "\u{a0}"]
+      'i' => ["i", "I", "İ", "ı", "I\u{307}"]
+      'í' => ["í", "Í", "ı\u{301}", "İ\u{301}"]
+      'ị' => ["ị", "Ị", "ı\u{323}", "İ\u{323}"]
+      'ż' => ["ż", "Ż", "z\u{307}"]
+      ' ' => ["", " ", "  ", "\t", "\u{a0}"]
       else => ["{letter}"]
     }
 
     typed += ways[rng.below(ways.size)]
+    if rng.chance(0.1) { typed += [" ", "\u{3000}", "\u{200b}"][rng.below(3)] }
   }
 
   if rng.chance(0.3) { typed + "\r\n" } else { typed }
@@ -63,7 +68,7 @@ fn retype(name: Str, edit rng: Rng) -> Text {
 
 test "a name has an id added just if someone else would be called the same" (seed: u64) {
   var rng = random.new(seed), family = family_of("ed; ana <ed; bo <ed; cy <ed; di <ed")
-  choices = ["", "ana", "rené", "rene", "ana rené", "anarené"]
+  choices = ["", "ana", "rené", "rene", "ana rené", "anarené", "iza", "íza", "ịza", "iża"]
   names = Map<Text, Text>.of(family.people, person => {
     (person.id, "{choices[rng.below(choices.size)]}")
   })
@@ -76,7 +81,7 @@ test "a name has an id added just if someone else would be called the same" (see
     expect member.label
       == if names[id] == "" {
         id
-      } else if called.count(other => other == names[id]) > 1 {
+      } else if called.count(other => other.replace(" ", "") == names[id].replace(" ", "")) > 1 {
         "{name} ({id})"
       } else {
         name
