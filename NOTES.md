@@ -38,5 +38,5 @@ None.
 - With any `since`, even one of births alone, the answer has `estates`, and reasons and referrals name the first estate too. A referral's amounts are fractions of the whole plot.
 - "No rule in the table gives" and "did not survive" are only said of the first estate. Every other reason is given for each estate that it applies to, in the order of the deaths.
 - Names come before ids in the queue for odd square metres, because a service may number the relatives as they're entered. Other ids can still move 1 m² between two with the very same name.
-- Explanations add a person's id to a name that someone else has too, and use the id for a blank name. Names count as the same if they differ only in case, in spacing or in how an accent was typed.
+- Explanations add a person's id to a name that someone else has too, and use the id for a blank name. Names count as the same if they differ only in case, in spacing or in how an accent was typed. Spacing includes a space that's missing or has no width, and I, i, İ and ı are one letter.
 - `clerk` prints a line break or other control character in what was entered as an escape, such as `\n`. It exits with 1 for a referral, and with 2 for other trouble, such as an answer that it can't write in full.

@@ -359,8 +359,23 @@ fn labels_of(people: [Person]) -> List<Text> {
   List.filled_by(people.size, at => label_of(people[at], is_name_shared: namesakes[keys[at]] > 1))
 }
 
-// Names read the same if they differ only in case, in spacing or in how an accent was typed.
-fn name_key(name: Str) -> Text { unicode.name_key(unicode.words(name).join(" ")) }
+// Names read the same if they differ only in case, in spacing, in how an accent was typed or in the
+// dot of an i.
+fn name_key(name: Str) -> Text {
+  unspaced = unicode.split_where(name, char => "{char}".is_blank()).join("")
+  with_plain_i(unicode.name_key(unspaced))
+}
+
+// Unicode's lower case keeps ı, and turns İ into an i with a dot among its accents.
+fn with_plain_i(lower: Str) -> Text {
+  var plain = "", is_on_i = false
+  for char in unicode.nfd(lower.replace("ı", "i")).chars {
+    if unicode.category(char) is not :nonspacing_mark { is_on_i = char == 'i' }
+    if not (is_on_i and char == '\u{307}') { plain.push_char(char) }
+  }
+
+  plain
+}
 
 fn label_of(person: Person, is_name_shared: Bool) -> Text {
   if person.name.is_blank() { return person.id }
