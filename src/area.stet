@@ -2,6 +2,8 @@
 
 import big { Nat }
 
+import ./plot { total }
+
 pub const max_area = 1_000_000_000
 
 // The area of a plot, in square metres.
@@ -25,47 +27,188 @@ pub fn square_metres(holdings: [Holding], whole: Nat, area: Area) -> List<Int> {
 
   floors = holdings.map(holding => rounded_down(holding, whole, area))
   queue = queue_for_spare(floors, holdings)
-  var handout = Handout.new(floors, area)
+  proof losses_add_up(floors, holdings, whole.value(), area)
+
+  var handout = Handout.new(area - floors.sum(floor => floor.metres), floors, whole)
   handout.bring_branches_up(queue, floors, whole)
   handout.give_the_rest(queue, floors, whole)
-  rounded_up_at(handout.has_had_one, floors)
+
+  metres = rounded_up_at(handout.has_had_one, floors)
+  proof queue_order_is_fair(
+    metres,
+    handout.has_had_one,
+    queue,
+    floors,
+    holdings,
+    whole.value(),
+    area,
+  )
+  metres
 }
 
 // The odd metres, as they're given out. `has_had_one` is by holding. `owed` is how far each branch
 // is below its exact area, in units of `1 / whole` square metres.
 data Handout { spare: Int, has_had_one: List<Bool>, owed: List<Nat> }
 
-fn Handout.new(floors: [Floor], area: Area) -> Handout {
-  var owed = List.filled((floors.map(floor => floor.branch).max() else 0) + 1, Nat.zero())
-  for floor in floors { owed[floor.branch] = owed[floor.branch].add(floor.lost) }
+fn Handout.new(spare: Int, floors: [Floor], whole: Nat) -> Handout {
+  proved require whole.value() > 0 and spare * whole.value() == all_lost(floors)
+  claim result.is_sound(floors, whole.value()) and result.is_exact(floors, whole.value())
+  claim result.odd_metres() == spare and every had in result.has_had_one { not had }
 
-  spare = area - floors.sum(floor => floor.metres)
-  Handout { spare, has_had_one: List.filled(floors.size, false), owed }
+  has_had_one = List.filled(floors.size, false)
+  var owed = List.filled((floors.map(floor => floor.branch).max() else 0) + 1, Nat.zero())
+  for at, floor in floors {
+    invariant total(owed) == all_lost(floors[..at])
+    invariant every i in 0..at { floors[i].branch < owed.size }
+    invariant every branch, own in owed {
+      own.value() == gap(branch, has_had_one, floors[..at], whole.value())
+    }
+
+    owed[floor.branch] = owed[floor.branch].add(floor.lost)
+  }
+
+  Handout { spare, has_had_one, owed }
 }
 
 // Brings each branch up to its exact area rounded down.
 fn Handout.bring_branches_up(edit self, queue: [Size], floors: [Floor], whole: Nat) {
-  for at in queue {
+  proved require has_the_losers(queue, floors, whole.value())
+  proved require @is_sound(floors, whole.value()) and @is_exact(floors, whole.value())
+  proved require every had in @has_had_one { not had }
+  claim @is_sound(floors, whole.value()) and @odd_metres() == (old self).odd_metres()
+  claim @spare >= 0
+  claim every floor in floors { @owed[floor.branch].value() < whole.value() }
+  claim keeps_order(@has_had_one, queue, floors, whole.value())
+
+  for done, at in queue {
+    invariant @is_sound(floors, whole.value()) and @is_exact(floors, whole.value())
+    invariant @odd_metres() == (old self).odd_metres()
+    invariant every i in done..queue.size { not @has_had_one[queue[i]] }
+    invariant every i in 0..done {
+      @has_had_one[queue[i]] or @owed[floors[queue[i]].branch].value() < whole.value()
+    }
+
+    invariant keeps_order(@has_had_one, queue, floors, whole.value())
+
     if @owed[floors[at].branch].compare(whole) >= 0 { @give(at, floors, whole) }
+  }
+
+  prove every floor in floors { @owed[floor.branch].value() < whole.value() } by {
+    someone_is_waiting(floor.branch, @has_had_one, floors, whole.value())
   }
 }
 
 // No branch is owed a whole metre any more, so none takes a second.
 fn Handout.give_the_rest(edit self, queue: [Size], floors: [Floor], whole: Nat) {
-  for at in queue {
+  proved require has_the_losers(queue, floors, whole.value())
+  proved require @is_sound(floors, whole.value()) and @spare >= 0
+  proved require every floor in floors { @owed[floor.branch].value() < whole.value() }
+  proved require keeps_order(@has_had_one, queue, floors, whole.value())
+  claim @is_sound(floors, whole.value()) and @odd_metres() == (old self).odd_metres()
+  claim @spare == 0
+  claim every floor in floors { @owed[floor.branch].value() < whole.value() }
+  claim keeps_order(@has_had_one, queue, floors, whole.value())
+
+  for done, at in queue {
+    invariant @is_sound(floors, whole.value()) and @spare >= 0
+    invariant @odd_metres() == (old self).odd_metres()
+    invariant every floor in floors { @owed[floor.branch].value() < whole.value() }
+    invariant every i in 0..done {
+      @has_had_one[queue[i]] or @owed[floors[queue[i]].branch].value() == 0
+    }
+
+    invariant keeps_order(@has_had_one, queue, floors, whole.value())
+
     if @spare == 0 { return }
     if not @has_had_one[at] and not @owed[floors[at].branch].is_zero() { @give(at, floors, whole) }
   }
+
+  // A branch that's still owed anything would have someone waiting, so no metre is left.
+  prove every branch, own in @owed { own.value() == 0 } by {
+    someone_is_waiting(branch, @has_had_one, floors, whole.value())
+  }
+
+  prove total(@owed) == 0
 }
 
 fn Handout.give(edit self, at: Size, floors: [Floor], whole: Nat) {
+  proved require @is_sound(floors, whole.value()) and at < floors.size
+  proved require not @has_had_one[at] and floors[at].lost.value() > 0
+  proved require @owed[floors[at].branch].value() > 0
+  claim @is_sound(floors, whole.value()) and @odd_metres() == (old self).odd_metres()
+  claim @spare == old @spare - 1 and @has_had_one == (old @has_had_one).with_item_at(at, true)
+  claim @owed.size == (old @owed).size
+  claim every other: Int {
+    gap(other, @has_had_one, floors, whole.value())
+      == gap(other, old @has_had_one, floors, whole.value())
+        - if other == floors[at].branch { whole.value() } else { 0 }
+  }
+
+  claim total(@owed)
+    == total(old @owed) - min((old @owed)[floors[at].branch].value(), whole.value())
+
   @spare -= 1
   @has_had_one[at] = true
+  proof a_metre_narrows_one_gap(at, old @has_had_one, @has_had_one, floors, whole.value())
 
   // A branch that now has more than its exact area is owed nothing.
   branch = floors[at].branch
   @owed[branch] = @owed[branch].checked_sub(whole) else Nat.zero()
 }
+
+spec fn Handout.odd_metres(self) -> Int { @spare + @has_had_one.count(had => had) }
+
+// `owed` is right, no branch is a whole metre over, and the spare metres are all still owed.
+spec fn Handout.is_sound(self, floors: [Floor], whole: Int) -> Bool {
+  whole > 0
+    and @has_had_one.size == floors.size
+    and (every at, floor in floors {
+      floor.branch < @owed.size and (floor.lost.value() > 0 or not @has_had_one[at])
+    })
+    and (every branch, own in @owed {
+      own.value() == max(gap(branch, @has_had_one, floors, whole), 0)
+        and gap(branch, @has_had_one, floors, whole) > -whole
+    })
+    and @spare * whole <= total(@owed)
+}
+
+// No branch is over its exact area, so the spare metres are just what's owed.
+spec fn Handout.is_exact(self, floors: [Floor], whole: Int) -> Bool {
+  @spare * whole == total(@owed)
+    and every branch in 0..@owed.size { gap(branch, @has_had_one, floors, whole) >= 0 }
+}
+
+// How far a branch is below its exact area.
+spec fn gap(branch: Int, has_had_one: [Bool], floors: [Floor], whole: Int) -> Int {
+  last = floors.last() else return 0
+  at = floors.size - 1
+  own = last.lost.value() - if has_had_one.get(at) == true { whole } else { 0 }
+  gap(branch, has_had_one, floors[..at], whole) + if last.branch == branch { own } else { 0 }
+}
+
+// Someone is passed over in the queue only for the sake of keeping the branches even.
+spec fn keeps_order(has_had_one: [Bool], queue: [Size], floors: [Floor], whole: Int) -> Bool {
+  every j in 0..queue.size {
+    every i in 0..j {
+      if has_had_one[queue[j]] and not has_had_one[queue[i]] {
+        (served, passed) = (floors[queue[j]].branch, floors[queue[i]].branch)
+        served != passed
+          and (gap(served, has_had_one, floors, whole) >= 0
+            or gap(passed, has_had_one, floors, whole) <= 0)
+      }
+    }
+  }
+}
+
+// The queue has just those who lost anything, each once, and nobody lost a whole metre.
+spec fn has_the_losers(queue: [Size], floors: [Floor], whole: Int) -> Bool {
+  queue.all_distinct(at => at)
+    and (every at in queue { at < floors.size })
+    and (every floor in floors { floor.lost.value() < whole })
+    and every at, floor in floors { queue.has(at) == (floor.lost.value() > 0) }
+}
+
+spec fn all_lost(floors: [Floor]) -> Int { floors.sum(floor => floor.lost.value()) }
 
 // Returns the places of those who lost anything by rounding down, the greatest loss first.
 fn queue_for_spare(floors: [Floor], holdings: [Holding]) -> List<Size> {
@@ -101,7 +244,19 @@ spec fn is_queue(queue: [Size], floors: [Floor], holdings: [Holding]) -> Bool {
 }
 
 fn rounded_up_at(has_had_one: [Bool], floors: [Floor]) -> List<Int> {
-  List.filled_by(floors.size, at => floors[at].metres + Int(has_had_one[at]))
+  proved require has_had_one.size == floors.size
+  claim result.sum() == floors.sum(floor => floor.metres) + has_had_one.count(had => had)
+  claim is_rounded_up_at(result, has_had_one, floors)
+
+  metres = List.filled_by(floors.size, at => floors[at].metres + Int(has_had_one[at]))
+  proof metres_add_up(metres, has_had_one, floors)
+  metres
+}
+
+spec fn is_rounded_up_at(metres: [Int], has_had_one: [Bool], floors: [Floor]) -> Bool {
+  metres.size == floors.size
+    and has_had_one.size == floors.size
+    and every at, floor in floors { metres[at] == floor.metres + Int(has_had_one[at]) }
 }
 
 pub spec fn parts_held(holdings: [Holding]) -> Int {
@@ -189,10 +344,104 @@ proof fn losses_add_up(floors: [Floor], holdings: [Holding], whole: Int, area: I
   require floors.size == holdings.size
   require every at, floor in floors { floor.is_of(holdings[at], whole, area) }
 
-  spec lost = parts_held(holdings) * area - floors.sum(floor => floor.metres) * whole
-  claim 0 <= lost <= floors.count(floor => floor.lost.value() > 0) * whole
+  claim all_lost(floors) == parts_held(holdings) * area - floors.sum(floor => floor.metres) * whole
 
   if floors.size > 0 {
     losses_add_up(floors[..floors.size - 1], holdings[..holdings.size - 1], whole, area)
   }
+}
+
+proof fn metres_add_up(metres: [Int], has_had_one: [Bool], floors: [Floor]) {
+  require is_rounded_up_at(metres, has_had_one, floors)
+  claim metres.sum() == floors.sum(floor => floor.metres) + has_had_one.count(had => had)
+
+  if floors.size > 0 {
+    spec last = floors.size - 1
+    metres_add_up(metres[..last], has_had_one[..last], floors[..last])
+  }
+}
+
+proof fn a_metre_narrows_one_gap(
+  at: Size,
+  before: [Bool],
+  after: [Bool],
+  floors: [Floor],
+  whole: Int,
+) {
+  require at < before.size, not before[at], after == before.with_item_at(at, true)
+  claim every branch: Int {
+    gap(branch, after, floors, whole)
+      == gap(branch, before, floors, whole)
+        - if at < floors.size and floors[at].branch == branch { whole } else { 0 }
+  }
+
+  if floors.size > 0 {
+    a_metre_narrows_one_gap(at, before, after, floors[..floors.size - 1], whole)
+  }
+}
+
+proof fn someone_is_waiting(branch: Int, has_had_one: [Bool], floors: [Floor], whole: Int) {
+  require floors.size <= has_had_one.size, every floor in floors { floor.lost.value() < whole }
+  claim gap(branch, has_had_one, floors, whole) <= 0 or any at, floor in floors {
+    floor.branch == branch and floor.lost.value() > 0 and not has_had_one[at]
+  }
+
+  if floors.size > 0 {
+    someone_is_waiting(branch, has_had_one, floors[..floors.size - 1], whole)
+  }
+}
+
+proof fn gaps_are_shortfalls(
+  metres: [Int],
+  has_had_one: [Bool],
+  floors: [Floor],
+  holdings: [Holding],
+  whole: Int,
+  area: Int,
+) {
+  require floors.size == holdings.size, floors.size <= metres.size, floors.size <= has_had_one.size
+  require every at, floor in floors {
+    floor.branch == holdings[at].branch
+      and shortfall(metres[at], holdings[at].parts.value(), whole, area)
+        == floor.lost.value() - if has_had_one[at] { whole } else { 0 }
+  }
+
+  claim every branch: Int {
+    branch_shortfall(branch, metres, holdings, whole, area)
+      == gap(branch, has_had_one, floors, whole)
+  }
+
+  if floors.size > 0 {
+    spec last = floors.size - 1
+    gaps_are_shortfalls(metres, has_had_one, floors[..last], holdings[..last], whole, area)
+  }
+}
+
+proof fn queue_order_is_fair(
+  metres: [Int],
+  has_had_one: [Bool],
+  queue: [Size],
+  floors: [Floor],
+  holdings: [Holding],
+  whole: Int,
+  area: Int,
+) {
+  require is_queue(queue, floors, holdings), is_rounded_up_at(metres, has_had_one, floors)
+  require keeps_order(has_had_one, queue, floors, whole)
+  require every at, floor in floors {
+    floor.is_of(holdings[at], whole, area)
+      and (floor.lost.value() > 0 or not has_had_one[at])
+      and -whole < gap(floor.branch, has_had_one, floors, whole) < whole
+  }
+
+  claim every at, holding in holdings { is_near(metres[at], holding.parts.value(), whole, area) }
+  claim are_branches_near(metres, holdings, whole, area)
+  claim are_fair(metres, holdings, whole, area)
+
+  prove every at, floor in floors {
+    shortfall(metres[at], holdings[at].parts.value(), whole, area)
+      == floor.lost.value() - if has_had_one[at] { whole } else { 0 }
+  }
+
+  gaps_are_shortfalls(metres, has_had_one, floors, holdings, whole, area)
 }
