@@ -111,12 +111,12 @@ fn Handout.give_the_rest(edit self, queue: [Size], floors: [Floor], whole: Nat) 
 
   for done, at in queue {
     invariant @is_sound(floors, whole.value()) and @spare >= 0
-    invariant @odd_metres() == (old self).odd_metres()
     invariant every floor in floors { @owed[floor.branch].value() < whole.value() }
     invariant every i in 0..done {
       @has_had_one[queue[i]] or @owed[floors[queue[i]].branch].value() == 0
     }
 
+    // Those who were passed over are in branches that are owed nothing.
     invariant keeps_order(@has_had_one, queue, floors, whole.value())
 
     if @spare == 0 { return }
@@ -248,9 +248,7 @@ fn rounded_up_at(has_had_one: [Bool], floors: [Floor]) -> List<Int> {
   claim result.sum() == floors.sum(floor => floor.metres) + has_had_one.count(had => had)
   claim is_rounded_up_at(result, has_had_one, floors)
 
-  metres = List.filled_by(floors.size, at => floors[at].metres + Int(has_had_one[at]))
-  proof metres_add_up(metres, has_had_one, floors)
-  metres
+  List.filled_by(floors.size, at => floors[at].metres + Int(has_had_one[at]))
 }
 
 spec fn is_rounded_up_at(metres: [Int], has_had_one: [Bool], floors: [Floor]) -> Bool {
@@ -351,16 +349,6 @@ proof fn losses_add_up(floors: [Floor], holdings: [Holding], whole: Int, area: I
   }
 }
 
-proof fn metres_add_up(metres: [Int], has_had_one: [Bool], floors: [Floor]) {
-  require is_rounded_up_at(metres, has_had_one, floors)
-  claim metres.sum() == floors.sum(floor => floor.metres) + has_had_one.count(had => had)
-
-  if floors.size > 0 {
-    spec last = floors.size - 1
-    metres_add_up(metres[..last], has_had_one[..last], floors[..last])
-  }
-}
-
 proof fn a_metre_narrows_one_gap(
   at: Size,
   before: [Bool],
@@ -437,11 +425,6 @@ proof fn queue_order_is_fair(
   claim every at, holding in holdings { is_near(metres[at], holding.parts.value(), whole, area) }
   claim are_branches_near(metres, holdings, whole, area)
   claim are_fair(metres, holdings, whole, area)
-
-  prove every at, floor in floors {
-    shortfall(metres[at], holdings[at].parts.value(), whole, area)
-      == floor.lost.value() - if has_had_one[at] { whole } else { 0 }
-  }
 
   gaps_are_shortfalls(metres, has_had_one, floors, holdings, whole, area)
 }

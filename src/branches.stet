@@ -12,15 +12,9 @@ pub fn branches_of(tree: Tree) -> List<Size> {
   claim every at, branch in result { branch == branch_of(at, tree) }
 
   var heads = List<Heads>()
-  for at in 0..tree.size() {
-    invariant heads.size == at and every i, own in heads { own.are_of(i, tree) }
+  for at in 0..tree.size() { heads.push(heads_from_parents(at, heads, tree)) }
 
-    heads.push(heads_from_parents(at, heads, tree))
-  }
-
-  prove every at, own in heads { own.branch(at) == branch_of(at, tree) } by {
-    heads_give_the_branch(own, at, tree)
-  }
+  prove every at, own in heads { own.branch(at) == branch_of(at, tree) }
 
   List.filled_by(tree.size(), at => heads[at].branch(at))
 }
@@ -37,11 +31,11 @@ fn heads_from_parents(at: Size, earlier: [Heads], tree: Tree) -> Heads {
   parents = tree.members[at].parents
   var heads = if parents.has(tree.deceased) { Heads.just(at) } else { Heads.nobody }
   for done, parent in parents {
-    invariant every i in 0..done { parents[i] < at }
     invariant every head: Size {
       if is_head_through(done, head, at, tree) { heads is :several or heads == :just(head) }
     }
 
+    // No head is missed, as above, and none is made up.
     invariant heads.are_among_those_of(at, tree)
 
     inherited = earlier[parent]
@@ -51,7 +45,6 @@ fn heads_from_parents(at: Size, earlier: [Heads], tree: Tree) -> Heads {
       heads_are_inherited(head, parent, at, tree)
     }
 
-    prove inherited.are_among_those_of(at, tree)
     heads = heads.joined_with(inherited)
   }
 
@@ -109,7 +102,6 @@ proof fn heads_are_inherited(head: Size, parent: Size, at: Size, tree: Tree) {
   claim if is_head(head, parent, tree) { is_head(head, at, tree) }
 
   forebears_come_first(parent, head, tree)
-  prove tree.members[parent].children.has(at)
 }
 
 proof fn forebears_come_first(last: Int, forebear: Int, tree: Tree) {
@@ -119,9 +111,4 @@ proof fn forebears_come_first(last: Int, forebear: Int, tree: Tree) {
   }
 
   if last >= 0 { forebears_come_first(last - 1, forebear, tree) }
-}
-
-proof fn heads_give_the_branch(heads: Heads, at: Size, tree: Tree) {
-  require heads.are_of(at, tree)
-  claim heads.branch(at) == branch_of(at, tree)
 }
