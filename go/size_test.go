@@ -33,6 +33,22 @@ func TestWideFamily(t *testing.T) {
 	divided(t, valley(t), withArea(family, 1_000_000_000))
 }
 
+func TestManyBranches(t *testing.T) {
+	// Each branch is due exactly 7 m², between two heirs. All the first heirs' names sort first.
+	const branches = 20000
+	family := widowAnd()
+	for n := range branches {
+		head := fmt.Sprint("head", n)
+		family.People = append(family.People, child(head, "ed", false), child("a"+head, head, true), child("b"+head, head, true))
+	}
+	want := map[byte]int64{'a': 4, 'b': 3, 'f': branches, 'h': 0}
+	for _, share := range divided(t, valley(t), withArea(family, 8*branches)).Shares {
+		if *share.Area != want[share.ID[0]] {
+			t.Fatalf("%s has %d m²", share.ID, *share.Area)
+		}
+	}
+}
+
 func TestDeepFamily(t *testing.T) {
 	// Each generation halves what's passed down.
 	const generations = 2000
@@ -59,6 +75,7 @@ func TestIntermarriedFamily(t *testing.T) {
 		parents = couple
 	}
 	expectShare(t, divided(t, valley(t), family), parents[0], big.NewRat(7, 16))
+	divided(t, valley(t), withArea(family, 1_000_000_000))
 }
 
 func TestLongChainOfExclusions(t *testing.T) {
