@@ -1,7 +1,7 @@
 # Notes
 
 ## Open questions
-None.
+- **Does an empty list count as no facts at a birth too?** The owner has only said so of deaths. A birth with `"facts": {"p3": []}` goes back to the clerk.
 
 ## What must always hold
 1. The shares add up to exactly the whole plot, with nothing rounded away. All that a person held at their death passes on, so the living hold all of it. If the plot has an area, the shares' square metres add up to exactly that.
@@ -20,7 +20,7 @@ None.
 
 ## Other rules
 - A family goes back to the clerk if two people share an id, an id is blank, a link names nobody, someone is their own ancestor or spouse, or the deceased is missing or entered as a survivor.
-- So does one with a person whom no parent or marriage links to the deceased, or with a fact that the table doesn't list. Either is likely a slip that would move land. A forgotten link isn't noticed if the person has another, so a child who is entered with only the widow as a parent is taken for a stepchild.
+- So does one with a person whom no parent or marriage links to the deceased, or with a fact that the table doesn't list. Either is likely a slip that would move land. A forgotten link isn't noticed if the person has another.
 - So does one that doesn't say whether someone survived, or whose JSON has an unknown or repeated field, or text after its end.
 - So does one whose `since` names an unknown id or fact, even at a death that leaves no estate. So does one where someone born or dying there has `survived` false, is born twice, dies twice or dies before being born, or where someone's birth is listed and a child of theirs isn't born later in the list. An entry must be one birth or one death, and only a death has facts, though an empty `facts` counts as none.
 - So does one whose `area` is `null`, or is written with a point or an exponent, even as `3200.0`. A clerk's `3.000` could mean three thousand.
