@@ -1,12 +1,8 @@
+import ./src/samples { anton_json, hill, hill_json, later_json, valley, valley_json }
 import ./src/sketch { family_of }
 
-const valley: [u8] = embed "samples/valley.json"
-const hill: [u8] = embed "samples/hill.json"
-const sample_family: [u8] = embed "samples/family.json"
-const later_family: [u8] = embed "samples/later.json"
-
-fn summary(source: [u8], sketch: Str) -> Text {
-  division = divide(rules.read(source), family_of(sketch))
+fn summary(table: Table, sketch: Str) -> Text {
+  division = divide(table, family_of(sketch))
   division.shares
     .map(share => {
       if share.standing is :inherits {
@@ -21,39 +17,40 @@ fn summary(source: [u8], sketch: Str) -> Text {
 test "exclusions, a fixed share and the branches work together" {
   sketch = "ed <pa +flo; pa !dead; sis <pa; flo; al <ed; kid <al; bo <ed !dead; cy <bo; di <bo; "
     + "gus <ed #disinherited; hal <gus"
-  expect summary(valley, sketch)
+  expect summary(valley(), sketch)
     == "al=7/16 bo:did_not_survive cy=7/32 di=7/32 flo=1/8 gus:excluded hal:excluded kid:no_share "
       + "pa:did_not_survive sis:excluded"
 }
 
 test "fixed shares of 7/6 are reduced to sevenths" {
-  expect summary(valley, "ed <pa <ma +flo; pa; ma; flo; sis <pa") == "flo=3/7 ma=1/7 pa=1/7 sis=2/7"
+  expect summary(valley(), "ed <pa <ma +flo; pa; ma; flo; sis <pa")
+    == "flo=3/7 ma=1/7 pa=1/7 sis=2/7"
 }
 
 test "a fixed share and a part of the remainder add up" {
-  expect summary(valley, "ed <ma +flo; ma; flo") == "flo=1/2 ma=1/2"
+  expect summary(valley(), "ed <ma +flo; ma; flo") == "flo=1/2 ma=1/2"
 }
 
 test "one family fares differently under each table" {
   sketch = "ed +flo; flo; al <ed; gus <ed #disinherited; hal <gus"
-  expect summary(valley, sketch) == "al=7/8 flo=1/8 gus:excluded hal:excluded"
-  expect summary(hill, sketch) == "al=1/3 flo=1/3 gus:excluded hal=1/3"
+  expect summary(valley(), sketch) == "al=7/8 flo=1/8 gus:excluded hal:excluded"
+  expect summary(hill(), sketch) == "al=1/3 flo=1/3 gus:excluded hal=1/3"
 }
 
 test "a lone widow is the heir under one table, and leaves land without one under the other" {
-  expect summary(hill, "ed +flo; flo") == "flo=1"
-  expect summary(valley, "ed +flo; flo") fails Referral { kind: :no_heir, .. }
+  expect summary(hill(), "ed +flo; flo") == "flo=1"
+  expect summary(valley(), "ed +flo; flo") fails Referral { kind: :no_heir, .. }
 }
 
 test "the shares are also given as parts of the least whole" {
-  division = divide(rules.read(valley), family_of("ed <ma +flo; ma; flo; al <ed; bo <ed"))
+  division = divide(valley(), family_of("ed <ma +flo; ma; flo; al <ed; bo <ed"))
   expect "{division.shares.map(share => share.parts)} of {division.whole}" == "[17, 17, 6, 8] of 48"
 }
 
 test "a case and its answer travel as JSON" {
   people =
     `{"id":"1","name":"Ed","survived":false},{"id":"2","name":"Al","survived":true,"parents":["1"]}`
-  expect divide_json(valley, `{"deceased":"1","people":[` + people + "]}")
+  expect divide_json(valley_json, `{"deceased":"1","people":[` + people + "]}")
     == `{"division":{"whole":"1","shares":[{"id":"2","name":"Al","standing":"inherits","fraction":"1",`
       + `"parts":"1","reasons":[{"kind":"remainder","text":"Al receives the whole plot, which is all of `
       + `the remainder, under rule R1: The remainder goes to the children's branches equally.",`
@@ -62,16 +59,16 @@ test "a case and its answer travel as JSON" {
 
 // This also gives real input for `stet test --thorough` to damage.
 test "the sample family is read and divided under each table" {
-  (source, whole) = each((valley, 32), (hill, 9))
-  expect divide_json(source, sample_family).starts_with(`{"division":{"whole":"` + "{whole}\",")
+  (source, whole) = each((valley_json, 32), (hill_json, 9))
+  expect divide_json(source, anton_json).starts_with(`{"division":{"whole":"` + "{whole}\",")
 }
 
 test "so is the sample with later deaths" {
-  expect divide_json(valley, later_family).starts_with(`{"division":{"whole":"384",`)
+  expect divide_json(valley_json, later_json).starts_with(`{"division":{"whole":"384",`)
 }
 
 fn with_grandchildren_named(goran: Str, hana: Str) -> Text {
-  divide_json(valley, sample_family.replace("Goran", goran).replace("Hana", hana))
+  divide_json(valley_json, anton_json.replace("Goran", goran).replace("Hana", hana))
 }
 
 test "explanations tell namesakes apart, whatever the spacing or the kind of i" {
@@ -90,6 +87,6 @@ test "what can't be read comes back as a referral" {
 
   // Whether someone survived is never guessed, and an unknown field is never skipped.
   entry = each(`{"id":"1","name":"Ed"}`, `{"id":"1","name":"Ed","survived":false,"parent":"2"}`)
-  expect divide_json(valley, `{"deceased":"1","people":[` + entry + "]}")
+  expect divide_json(valley_json, `{"deceased":"1","people":[` + entry + "]}")
     .starts_with(`{"referral":{"kind":"invalid_family"`)
 }

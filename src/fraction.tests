@@ -1,10 +1,10 @@
-fn parsed(text: Str) -> Fraction { Fraction.read(text) else panic("the test wrote a fraction") }
+import ./sketch { fraction_of }
 
 test "a fraction is written in lowest terms" {
-  expect "{parsed("6/8")}" == "3/4"
-  expect "{parsed("7/7")}" == "1"
-  expect "{parsed("0/9")}" == "0"
-  expect "{parsed("2")}" == "2"
+  expect "{fraction_of("6/8")}" == "3/4"
+  expect "{fraction_of("7/7")}" == "1"
+  expect "{fraction_of("0/9")}" == "0"
+  expect "{fraction_of("2")}" == "2"
 }
 
 test "only digits, with one slash at most, are a fraction" {
@@ -12,13 +12,18 @@ test "only digits, with one slash at most, are a fraction" {
 }
 
 test "a denominator can outgrow an Int" {
-  var share = parsed("1")
+  var share = fraction_of("1")
   for _ in 0..50 { share = share.divided_by(3) }
   expect "{share}" == "1/717897987691852588770249"
 }
 
 test "fractions are put over one denominator" {
-  common = over_common_denominator([parsed("1/8"), parsed("2/3"), parsed("0"), parsed("1/6")])
+  common = over_common_denominator([
+    fraction_of("1/8"),
+    fraction_of("2/3"),
+    fraction_of("0"),
+    fraction_of("1/6"),
+  ])
   expect "{common.numerators} of {common.denominator}" == "[3, 16, 0, 4] of 24"
 }
 

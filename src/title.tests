@@ -1,11 +1,10 @@
-import ./rules
+import ./samples { valley }
 import ./sketch { events_of, tree_of }
 
-const valley: [u8] = embed "../samples/valley.json"
 const clan = "ed +flo; flo; al <ed <flo; kid <al; bo <ed <flo !dead; cy <bo; inlaw +cy"
 
 fn title_of(sketch: Str) -> Title {
-  table = rules.read(valley)
+  table = valley()
   since = events_of(sketch)
   tree = tree_of(clan)
   first = Case.new(table, tree_after(0, since, tree.deceased, tree), Fraction.one())

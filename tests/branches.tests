@@ -5,10 +5,8 @@ import random { Rng }
 
 import ../landshare { Division, divide }
 import ../src/family { Family, Person }
-import ../src/rules
+import ../src/samples { valley }
 import ../src/since { Event }
-
-const valley: [u8] = embed "../samples/valley.json"
 
 // p0 is the deceased, and leaves a mother and a widow. Names repeat, so that ids break some ties.
 fn random_clan(edit rng: Rng) -> Family {
@@ -68,7 +66,7 @@ fn totals(branch: Str, holders: [Holder], whole: Int) -> (Int, Int) {
 test "every person and every branch is less than a square metre from their share" (seed: u64) {
   var rng = random.new(seed)
   clan = random_clan(edit rng)
-  division = divide(rules.read(valley), clan) catch _ { return }
+  division = divide(valley(), clan) catch _ { return }
 
   (holders, whole) = (holders_of(division, clan), small(division.whole))
   expect clan.area == holders.sum(holder => holder.metres)
@@ -83,7 +81,7 @@ test "the odd metres go as in a slow model of README.md's steps, in any order of
 ) {
   var rng = random.new(seed), clan = random_clan(edit rng)
   rng.shuffle(edit clan.people)
-  division = divide(rules.read(valley), clan) catch _ { return }
+  division = divide(valley(), clan) catch _ { return }
 
   whole = small(division.whole)
   answer = holders_of(division, clan).sorted_by(one => (-(one.exact % whole), one.name, one.id))

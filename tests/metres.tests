@@ -3,55 +3,41 @@
 import ../landshare { Division, divide, divide_json }
 import ../src/area { Area }
 import ../src/family { Family }
-import ../src/rules
+import ../src/rules { Table }
+import ../src/samples { anton_json, hill, later_json, valley, valley_json, widow_json }
 import ../src/sketch { family_of }
-
-const valley: [u8] = embed "../samples/valley.json"
-const hill: [u8] = embed "../samples/hill.json"
-const anton: [u8] = embed "../samples/family.json"
-const later: [u8] = embed "../samples/later.json"
-const widow: [u8] = embed "../samples/widow.json"
+import ./answers { metres }
 
 const only_clara = `{"deceased":"p1","people":[{"id":"p1","name":"Anton","survived":false},`
   + `{"id":"p3","name":"Clara","survived":true,"parents":["p1"]}]}`
 
 fn with_area(source: [u8], area: Str) -> List<u8> { concat([`{"area":`, area, ",", source[1..]]) }
 
-fn divided(source: [u8], table: [u8] = valley) -> Division {
-  divide(rules.read(table), family.read(source))
-}
-
-// Leaves out those who have 0.
-fn metres(division: Division) -> Text {
-  division.shares
-    .filter(share => share.area != 0)
-    .map(share => "{share.name} {share.area else panic("every share has an area")}")
-    .join(", ")
-}
+fn divided(source: [u8], table: Table = valley()) -> Division { divide(table, family.read(source)) }
 
 test "each share is given in square metres" {
-  division = divided(with_area(anton, "3200"))
+  division = divided(with_area(anton_json, "3200"))
   expect metres(division) == "Berta 400, Clara 1400, Goran 700, Hana 700" and division.area == 3200
 }
 
 test "so it is under the hill table" {
-  expect metres(divided(with_area(anton, "900"), hill))
+  expect metres(divided(with_area(anton_json, "900"), hill()))
     == "Berta 300, Clara 200, Goran 100, Hana 100, Ivo 200"
 }
 
 test "after later deaths they're today's holdings, and the chain of title stays as it is" {
-  division = divided(with_area(later, "7680"))
+  division = divided(with_area(later_json, "7680"))
   expect metres(division) == "Jana 1780, Fenna 1780, Goran 1680, Hana 2440"
-  expect division.estates == divided(later).estates
+  expect division.estates == divided(later_json).estates
 }
 
 test "the largest area" {
-  expect metres(divided(with_area(anton, "1000000000")))
+  expect metres(divided(with_area(anton_json, "1000000000")))
     == "Berta 125000000, Clara 437500000, Goran 218750000, Hana 218750000"
 }
 
 test "the smallest area, as it travels in JSON" {
-  expect divide_json(valley, with_area(only_clara, "1")).starts_with(
+  expect divide_json(valley_json, with_area(only_clara, "1")).starts_with(
     `{"division":{"whole":"1","area":1,"shares":[{"id":"p3","name":"Clara","standing":"inherits",`
       + `"fraction":"1","parts":"1","area":1,"reasons":`
   )
@@ -59,18 +45,20 @@ test "the smallest area, as it travels in JSON" {
 
 test "shares that don't come out whole still add up to the area" {
   // These are exactly 125, 437.5, 218.75 and 218.75.
-  expect metres(divided(with_area(anton, "1000"))) == "Berta 125, Clara 437, Goran 219, Hana 219"
+  expect metres(divided(with_area(anton_json, "1000")))
+    == "Berta 125, Clara 437, Goran 219, Hana 219"
 
   // Goran and Hana each have 3.5, and tie for the last metre.
-  expect metres(divided(with_area(anton, "16"))) == "Berta 2, Clara 7, Goran 4, Hana 3"
+  expect metres(divided(with_area(anton_json, "16"))) == "Berta 2, Clara 7, Goran 4, Hana 3"
 }
 
 test "so they do after later deaths" {
-  expect metres(divided(with_area(later, "1000"))) == "Jana 232, Fenna 232, Goran 219, Hana 317"
+  expect metres(divided(with_area(later_json, "1000")))
+    == "Jana 232, Fenna 232, Goran 219, Hana 317"
 }
 
 fn measured(sketch: Str, area: Area) -> Text {
-  metres(divide(rules.read(valley), Family { ..family_of(sketch), area }))
+  metres(divide(valley(), Family { ..family_of(sketch), area }))
 }
 
 test "equal branches get equal square metres" {
@@ -111,28 +99,28 @@ test "any other area is refused, with what's allowed" {
     "18446744073709554816",
   )
 
-  expect divide_json(valley, with_area(anton, area))
+  expect divide_json(valley_json, with_area(anton_json, area))
     == `{"referral":{"kind":"invalid_family","message":"The area must be a whole number of square `
       + `metres, from 1 to 1,000,000,000, written in digits alone.","rules":[],"people":[]}}`
 }
 
 test "so is a second area" {
-  expect divide_json(valley, with_area(with_area(anton, "3200"), "900"))
+  expect divide_json(valley_json, with_area(with_area(anton_json, "3200"), "900"))
     .contains(`The family can't be read: \"area\": appears twice`)
 }
 
 test "a case that goes back does so for the same reason" {
-  answer = divide_json(valley, with_area(widow, "500"))
+  answer = divide_json(valley_json, with_area(widow_json, "500"))
   expect answer.starts_with(`{"referral":{"kind":"no_heir"`)
-    and answer == divide_json(valley, widow)
+    and answer == divide_json(valley_json, widow_json)
 }
 
 test "with no area, the answer has none" {
-  answer = divide_json(valley, each(anton, later))
+  answer = divide_json(valley_json, each(anton_json, later_json))
   expect answer.starts_with(`{"division":`) and not answer.contains("area")
 }
 
 test "refusing a null area doesn't refuse a null in a birth or a death" {
-  expect divided(later.replace(`{"born": "p10"}`, `{"born": "p10", "died": null}`))
-    == divided(later)
+  expect divided(later_json.replace(`{"born": "p10"}`, `{"born": "p10", "died": null}`))
+    == divided(later_json)
 }
