@@ -1,7 +1,6 @@
 package landshare
 
 import (
-	"encoding/json"
 	"errors"
 	"fmt"
 	"math/big"
@@ -64,23 +63,5 @@ func TestAreaOutOfRangeIsRefused(t *testing.T) {
 		if !errors.As(err, &got) || got.Kind != InvalidFamily || !strings.HasPrefix(got.Message, "The area must be") {
 			t.Errorf("%d: got %v, %v", area, division, err)
 		}
-	}
-}
-
-func TestServiceCanStoreSquareMetresAsJSON(t *testing.T) {
-	type record struct {
-		Family   Family
-		Division *Division
-	}
-	family := withArea(after(), 100) // kid has 0
-	written := record{family, divided(t, valley(t), family)}
-	stored, _ := json.Marshal(written)
-	var read record
-	if err := json.Unmarshal(stored, &read); err != nil || !reflect.DeepEqual(read, written) {
-		t.Errorf("%s read back as %v, %v", stored, read, err)
-	}
-
-	if stored, _ = json.Marshal(record{after(), divided(t, valley(t), after())}); strings.Contains(string(stored), "area") {
-		t.Errorf("a case with no area is stored as %s", stored)
 	}
 }

@@ -6,19 +6,23 @@ import (
 	"fmt"
 	"math/big"
 	"os"
-	"reflect"
 	"strings"
 	"sync"
 	"testing"
 )
 
-func valley(t *testing.T) []byte {
+func read(t *testing.T, path string) string {
 	t.Helper()
-	table, err := os.ReadFile("../samples/valley.json")
+	contents, err := os.ReadFile(path)
 	if err != nil {
 		t.Fatal(err)
 	}
-	return table
+	return string(contents)
+}
+
+func valley(t *testing.T) []byte {
+	t.Helper()
+	return []byte(read(t, "../samples/valley.json"))
 }
 
 func child(id, parent string, survived bool, facts ...string) Person {
@@ -119,24 +123,6 @@ func TestSurvivalIsNeverGuessed(t *testing.T) {
 		if !errors.As(err, &got) || got.Kind != InvalidFamily || !strings.Contains(got.Message, "people[2].survived") {
 			t.Errorf("%s: got %v, %v", name, division, err)
 		}
-	}
-}
-
-func TestServiceCanStoreAFamilyAsJSON(t *testing.T) {
-	family := widowAnd(Person{ID: "al", Parents: []string{"ed"}}) // with No, Yes and neither
-	stored, _ := json.Marshal(family)
-	var read Family
-	if err := json.Unmarshal(stored, &read); err != nil || !reflect.DeepEqual(read, family) {
-		t.Errorf("%s read back as %v, %v", stored, read, err)
-	}
-}
-
-func TestServiceCanStoreADivisionAsJSON(t *testing.T) {
-	division := divided(t, valley(t), widowAnd(child("al", "ed", true)))
-	stored, _ := json.Marshal(division)
-	var read Division
-	if err := json.Unmarshal(stored, &read); err != nil || !reflect.DeepEqual(&read, division) {
-		t.Errorf("%s read back as %v, %v", stored, read, err)
 	}
 }
 

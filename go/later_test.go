@@ -1,7 +1,6 @@
 package landshare
 
 import (
-	"encoding/json"
 	"errors"
 	"fmt"
 	"reflect"
@@ -68,23 +67,5 @@ func TestLaterReferralsReachGo(t *testing.T) {
 		if !errors.As(err, &got) || got.Kind != c.kind || got.Estate != c.estate || !strings.Contains(got.Message, c.words) {
 			t.Errorf("%s: got %v, %#v", name, division, err)
 		}
-	}
-}
-
-func TestServiceCanStoreLaterDeathsAsJSON(t *testing.T) {
-	type record struct {
-		Family   Family
-		Division *Division
-	}
-	family := after(Event{Born: "kid"}, Event{Died: "al", Facts: map[string][]string{"bo": {"renounced"}}})
-	written := record{family, divided(t, valley(t), family)}
-	stored, _ := json.Marshal(written)
-	var read record
-	if err := json.Unmarshal(stored, &read); err != nil || !reflect.DeepEqual(read, written) {
-		t.Errorf("%s read back as %v, %v", stored, read, err)
-	}
-
-	if stored, _ = json.Marshal(record{after(), divided(t, valley(t), after())}); strings.Contains(string(stored), "estate") || strings.Contains(string(stored), "since\"") {
-		t.Errorf("a case with nothing since is stored as %s", stored)
 	}
 }

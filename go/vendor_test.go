@@ -9,15 +9,6 @@ import (
 	"testing"
 )
 
-func read(t *testing.T, path string) string {
-	t.Helper()
-	contents, err := os.ReadFile(path)
-	if err != nil {
-		t.Fatal(err)
-	}
-	return string(contents)
-}
-
 // runGo runs the go command in a folder, and returns what it printed.
 func runGo(t *testing.T, folder string, args ...string) string {
 	t.Helper()
