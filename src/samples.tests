@@ -3,7 +3,7 @@
 // In Anton's family, p1 is Anton, p2 Berta, p3 Clara, p4 Dario, p5 Emil, p6 Fenna, p7 Goran,
 // p8 Hana and p9 Ivo. The sample with later deaths adds p10, Jana.
 
-import ./family { Family }
+import ./family { Family, Person }
 import ./rules { Table }
 import ./sketch { events_of }
 
@@ -23,6 +23,10 @@ pub fn later() -> Family { family.read(later_json) }
 
 pub fn clara_renounced() -> Family { with_own_facts(anton(), "p3", ["renounced"]) }
 
+pub fn entry_of(entered: Family, id: Str) -> edit Person {
+  entered.people.first_where(person => person.id == id) else panic("it's in the family")
+}
+
 // Replaces the later births and deaths with those of a sketch, as `events_of` reads it.
 pub fn with_since(take entered: Family, sketch: Str) -> Family {
   Family { ..entered, since: events_of(sketch) }
@@ -30,7 +34,6 @@ pub fn with_since(take entered: Family, sketch: Str) -> Family {
 
 // Replaces the facts on a person's own entry.
 pub fn with_own_facts(take entered: Family, id: Str, take facts: List<Text>) -> Family {
-  edit person = entered.people.first_where(one => one.id == id) else panic("it's in the family")
-  person.facts = facts
+  entry_of(edit entered, id).facts = facts
   entered
 }

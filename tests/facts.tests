@@ -41,6 +41,17 @@ test "an empty list counts as no facts" {
   expect owners(divide(valley(), entered)) == "Fenna 53/128, Goran 7/32, Hana 61/192, Jana 19/384"
 }
 
+fn with_birth_facts(facts: Str) -> Family {
+  family.read(later_json.replace(`"born": "p10"`, `"born": "p10", "facts": ` + facts))
+}
+
+test "a birth's facts may be empty, but can't name anyone, even with an empty list" {
+  expect slip_in(with_birth_facts(`{"p3": []}`))
+    == "[p10] Jana is born with facts, which only a death may have."
+  expect owners(divide(valley(), with_birth_facts(`{}`)))
+    == "Fenna 89/384, Goran 7/32, Hana 61/192, Jana 89/384"
+}
+
 test "a fact about someone who died earlier counts" {
   entered = with_own_facts(anton(), "p4", ["disinherited"])
   expect owners(divide(valley(), entered)) == "Berta 1/8, Clara 7/8"

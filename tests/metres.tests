@@ -4,9 +4,11 @@ import ../landshare { Division, divide, divide_json }
 import ../src/area { Area }
 import ../src/family { Family }
 import ../src/rules { Table }
-import ../src/samples { anton_json, hill, later_json, valley, valley_json, widow_json }
+import ../src/samples {
+  anton, anton_json, entry_of, hill, later_json, valley, valley_json, widow_json,
+}
 import ../src/sketch { family_of }
-import ./answers { metres }
+import ./answers { metres, owners, share_named }
 
 const only_clara = `{"deceased":"p1","people":[{"id":"p1","name":"Anton","survived":false},`
   + `{"id":"p3","name":"Clara","survived":true,"parents":["p1"]}]}`
@@ -55,6 +57,17 @@ test "shares that don't come out whole still add up to the area" {
 test "so they do after later deaths" {
   expect metres(divided(with_area(later_json, "1000")))
     == "Jana 232, Fenna 232, Goran 219, Hana 317"
+}
+
+test "so they do when the fixed shares are reduced" {
+  var entered = Family { ..anton(), area: 1000 }
+  for id in ["p3", "p6", "p7"] { entry_of(edit entered, id).facts = ["farms the plot"] }
+
+  division = divide(hill(), entered)
+  expect share_named("Berta", division).reasons[1].text.contains("add up to 23/15 times the plot")
+  expect owners(division) == "Berta 5/23, Clara 6/23, Fenna 6/23, Goran 6/23"
+  expect metres(division) == "Berta 217, Clara 261, Fenna 261, Goran 261"
+  expect share_named("Hana", division).reasons.map(reason => reason.kind) == [:nothing_left]
 }
 
 fn measured(sketch: Str, area: Area) -> Text {

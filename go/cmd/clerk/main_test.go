@@ -37,6 +37,14 @@ func TestSamples(t *testing.T) {
 	}
 }
 
+func TestOneFileGetsTheUsage(t *testing.T) {
+	var output, complaint strings.Builder
+	code := run([]string{samples + "valley.json"}, &output, &complaint)
+	if code != 2 || output.Len() != 0 || complaint.String() != "usage: clerk TABLE.json FAMILY.json\n" {
+		t.Errorf("exited with %d, printed %q and said %q", code, &output, &complaint)
+	}
+}
+
 func TestChainOfTitleComesBeforeTheShares(t *testing.T) {
 	const want = `Estate of Anton (p1), who held the whole plot
   1/8 of the plot to Berta (p2)
