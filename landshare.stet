@@ -7,7 +7,7 @@ import ./src/area { Area, Holding, are_branches_near, are_fair, is_near, square_
 import ./src/branches { branch_of, branches_of }
 import ./src/case { Case }
 import ./src/explain { Reason, name_exclusions }
-import ./src/family { Family, Life, Member, Person, Tree }
+import ./src/family { Event, Family, Person }
 import ./src/fixed { gives, overlap }
 import ./src/fraction { Fraction }
 import ./src/groups { anyone_is_found }
@@ -16,10 +16,11 @@ import ./src/plot { Plot, total }
 import ./src/referral { Referral }
 import ./src/rules { Exclusion, FixedShare, Table }
 import ./src/since {
-  Event, check_events, check_facts_in_place, dead_after, has_died_after, has_facts_in_place,
+  check_events, check_facts_in_place, dead_after, has_died_after, has_facts_in_place,
   is_alive_after, is_tree_after, tree_after,
 }
 import ./src/title { Estate, Title, title_today }
+import ./src/tree { Life, Member, Tree }
 
 pub type Standing = inherits | excluded | did_not_survive | no_share | died_since
 

@@ -1,6 +1,6 @@
 // Finds the branches among which square metres are evened out.
 
-import ./family { Tree }
+import ./tree { Tree }
 
 // Which of the deceased's children someone is, or descends from.
 type Heads = nobody | just(Size) | several

@@ -1,11 +1,11 @@
 // One estate: a family at a death, under a table, once the exclusions are settled.
 
 import ./exclusions { Bar, are_bars_of, covers, settle }
-import ./family { Tree }
 import ./fraction { Fraction }
 import ./groups { Groups }
 import ./referral { Referral }
 import ./rules { Condition, Exclusion, Table }
+import ./tree { Tree }
 
 // `is_eligible` and `bars` have an item for each person in the tree.
 pub type Case {

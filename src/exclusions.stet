@@ -4,10 +4,10 @@
 // renounced. So the rules aren't applied in any order. Each round settles those whose outcome is
 // the same however the unsettled ones turn out, and any that never settle are in conflict.
 
-import ./family { Tree }
 import ./groups { Groups, forebears }
 import ./referral { Referral, listed }
 import ./rules { Exclusion }
+import ./tree { Tree }
 
 // A rule that covers a person, by its place among the exclusions. `forebear` is the ancestor that
 // it names, if it only covers the person as a descendant.

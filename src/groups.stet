@@ -1,8 +1,8 @@
 // Finds who is in each of the table's groups.
 
-import ./family { Tree }
 import ./referral { Referral }
 import ./rules { Condition, Group, Step, Table }
+import ./tree { Tree }
 
 // Each group's members, dead or alive, as places in the tree. The deceased is in no group.
 pub type Groups { by_name: Map<Text, List<Size>> }

@@ -1,7 +1,7 @@
 import random { Rng }
 
-import ./family { Tree }
 import ./sketch { family_of }
+import ./tree { Tree }
 
 test "namesakes are told apart by their ids" {
   var family = family_of("ed; bo <ed; cy <bo; di <bo")

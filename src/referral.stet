@@ -20,6 +20,14 @@ pub Referral is Shown {
   fn text(self) -> Text { @message }
 }
 
+pub fn invalid_family(take people: List<Text>, take message: Text) -> Referral {
+  Referral { kind: :invalid_family, message, people }
+}
+
+pub fn invalid_table(take rules: List<Text>, take message: Text) -> Referral {
+  Referral { kind: :invalid_table, message, rules }
+}
+
 // Joins names as a sentence would, as in "Ada, Ben and Cy".
 pub fn listed(names: [Text]) -> Text {
   [.., _, last] = names else return names.join("")

@@ -3,7 +3,7 @@
 import json { Json }
 
 import ./fraction { Fraction }
-import ./referral { Referral }
+import ./referral { Referral, invalid_table }
 
 pub type Wording = Text where not it.is_blank(), "can't be blank"
 pub type Count = Int where it >= 0, "can't be negative"
@@ -73,26 +73,22 @@ pub Table is Json
 // Reads a table strictly, since a misspelled field that was skipped would change who inherits.
 pub fn read(source: [u8]) -> Table fails Referral {
   json.decode_strict<Table>(source) catch e {
-    fail invalid([], "The table can't be read: {e.public_message()}")
+    fail invalid_table([], "The table can't be read: {e.public_message()}")
   }
-}
-
-fn invalid(take rules: List<Text>, take message: Text) -> Referral {
-  Referral { kind: :invalid_table, message, rules }
 }
 
 // Finds the mistakes that show without a family.
 pub fn Table.check(self) fails Referral {
   for name, group in @groups {
     if (group.having + group.lacking).first_where(fact => not @facts.has(fact)) is some(fact) {
-      fail invalid(
+      fail invalid_table(
         [],
         "The group \"{name}\" uses the fact \"{fact}\", which the table doesn't list.",
       )
     }
 
     if group.having.first_where(fact => group.lacking.has(fact)) is some(fact) {
-      fail invalid(
+      fail invalid_table(
         [],
         "The group \"{name}\" has the fact \"{fact}\" in both \"having\" and \"lacking\".",
       )
@@ -105,28 +101,28 @@ pub fn Table.check(self) fails Referral {
   for rule in @fixed_shares {
     @check_rule(rule.id, rule.group, rule.when, edit ids)
     if rule.share.is_zero() or rule.share.exceeds_one() {
-      fail invalid([rule.id], "The share in rule {rule.id} has to be above 0, and at most 1.")
+      fail invalid_table([rule.id], "The share in rule {rule.id} has to be above 0, and at most 1.")
     }
   }
 }
 
 fn Table.check_rule(self, id: Str, group: Str, when: [Condition], edit ids: Set<Text>) {
-  if not ids.add(id) { fail invalid([id], "Two rules have the id {id}.") }
+  if not ids.add(id) { fail invalid_table([id], "Two rules have the id {id}.") }
 
   @check_group(id, group)
   for condition in when {
     @check_group(id, condition.group)
     if condition.at_least == 0 and condition.at_most is none {
-      fail invalid([id], "Rule {id} has a condition that sets no limit.")
+      fail invalid_table([id], "Rule {id} has a condition that sets no limit.")
     }
 
     if condition.at_most is some(most) and most < condition.at_least {
-      fail invalid([id], "Rule {id} has a condition that can never be met.")
+      fail invalid_table([id], "Rule {id} has a condition that can never be met.")
     }
   }
 
   if when.first_where(one => when.any(other => one.rules_out(other))) is some(one) {
-    fail invalid(
+    fail invalid_table(
       [id],
       "Rule {id} has two conditions on \"{one.group}\" that can never both be met.",
     )
@@ -144,7 +140,7 @@ fn Condition.rules_out(self, other: Condition) -> Bool {
 
 fn Table.check_group(self, rule_id: Str, group: Str) {
   if @groups.has(group) { return }
-  fail invalid(
+  fail invalid_table(
     [rule_id],
     "Rule {rule_id} uses the group \"{group}\", which the table doesn't define.",
   )

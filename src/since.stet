@@ -1,11 +1,9 @@
 // The births and deaths that came after the deceased's death.
 
-import ./family { Life, Person, Tree, invalid }
-import ./referral { Referral }
+import ./family { Event, Person }
+import ./referral { Referral, invalid_family }
 import ./rules { Table }
-
-// One birth or one death, by id. A death's `facts` are by person, and concern its estate alone.
-pub data Event { born: Text? = none, died: Text? = none, facts: Map<Text, List<Text>> = Map() }
+import ./tree { Life, Tree }
 
 // Whether someone is alive once the first `done` events have happened.
 pub spec fn is_alive_after(done: Int, since: [Event], person: Person) -> Bool {
@@ -117,26 +115,26 @@ pub fn check_events(since: [Event], tree: Tree, table: Table) fails Referral {
 }
 
 fn refusal(at: Size, problem: Str, tree: Tree) -> Referral {
-  invalid(tree.ids([at]), "{tree.labels([at])} {problem}.")
+  invalid_family(tree.ids([at]), "{tree.labels([at])} {problem}.")
 }
 
 // Returns the place of the person who is born or dies.
 fn subject_of(event: Event, index: Size, tree: Tree) -> Size {
   if event.born is some(born) and event.died is some(died) {
-    fail invalid(
+    fail invalid_family(
       if born == died { [born] } else { [born, died] },
       "Entry {index + 1} of \"since\" is both the birth of \"{born}\" and the death of \"{died}\".",
     )
   }
 
   id = (event.born else event.died)
-    else fail invalid([], "Entry {index + 1} of \"since\" is neither a birth nor a death.")
+    else fail invalid_family([], "Entry {index + 1} of \"since\" is neither a birth nor a death.")
   find(id, tree)
 }
 
 fn find(id: Str, tree: Tree) -> Size {
   tree.place_of(id)
-    else fail invalid([id], "The list \"since\" names \"{id}\", who isn't among the people.")
+    else fail invalid_family([id], "The list \"since\" names \"{id}\", who isn't among the people.")
 }
 
 fn check_facts_at_death(deceased: Size, facts: Map<Text, List<Text>>, tree: Tree, table: Table) {
@@ -155,7 +153,7 @@ fn check_children_come_later(born_at: Map<Size, Size>, tree: Tree) {
   for parent, birth in born_at {
     for child in tree.members[parent].children {
       if born_at.get(child) is some(later) and later > birth { continue }
-      fail invalid(
+      fail invalid_family(
         tree.ids([parent, child]),
         "The birth of {tree.labels([parent])} is listed, but that of their child "
           + "{tree.labels([child])} isn't listed after it.",

@@ -1,10 +1,10 @@
 // Short ways for tests to write a case.
 
 import ./case { Case }
-import ./family { Family, Person, Tree }
+import ./family { Event, Family, Person }
 import ./fraction { Fraction }
 import ./rules { Condition, Exclusion, Group, Table }
-import ./since { Event }
+import ./tree { Tree }
 
 // Reads entries such as "ann; bo +ann <ed <flo !dead #renounced". After the id, `+` names a spouse,
 // `<` a parent and `#` a fact. The first entry is the deceased.

@@ -2,14 +2,15 @@
 
 import ./case { Case }
 import ./explain { Reason, explain, name_exclusions, why_estate_passed, why_no_estate }
-import ./family { Tree }
+import ./family { Event }
 import ./fixed { overlap }
 import ./fraction { Fraction }
 import ./outcome { Outcome, follows_table, has_grounds, work_out }
 import ./plot { Plot }
 import ./referral { Referral }
 import ./rules { Table }
-import ./since { Event, is_alive_after, is_tree_after, tree_after }
+import ./since { is_alive_after, is_tree_after, tree_after }
+import ./tree { Tree }
 
 // Someone who received this fraction of the whole plot from an estate.
 pub data Heir { id: Text, name: Text, fraction: Fraction }

@@ -4,9 +4,8 @@ import big { Nat }
 import random { Rng }
 
 import ../landshare { Division, divide }
-import ../src/family { Family, Person }
+import ../src/family { Event, Family, Person }
 import ../src/samples { valley }
-import ../src/since { Event }
 
 // p0 is the deceased, and leaves a mother and a widow. Names repeat, so that ids break some ties.
 fn random_clan(edit rng: Rng) -> Family {

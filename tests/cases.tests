@@ -3,10 +3,9 @@
 import big { Nat }
 import random { Rng }
 
-import ../src/family { Family, Person }
+import ../src/family { Event, Family, Person }
 import ../src/fraction { Fraction }
 import ../src/rules { Condition, Exclusion, FixedShare, Group, Remainder, Step, Table }
-import ../src/since { Event }
 
 const facts: List<Text> = ["red", "blue"]
 const group_names: List<Text> = ["a", "b", "c", "d", "e"]

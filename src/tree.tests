@@ -1,3 +1,4 @@
+import ./family { Family }
 import ./sketch { family_of, tree_of }
 
 fn refusal(family: Family) -> Text {
