@@ -11,13 +11,13 @@ import ./src/family { Event, Family, Person }
 import ./src/fixed { gives, overlap }
 import ./src/fraction { Fraction }
 import ./src/groups { anyone_is_found }
+import ./src/input { checked_tree }
 import ./src/outcome { fixed_share_is_never_lost, follows_table, has_grounds }
 import ./src/plot { Plot, total }
 import ./src/referral { Referral }
 import ./src/rules { Exclusion, FixedShare, Table }
 import ./src/since {
-  check_events, check_facts_in_place, dead_after, has_died_after, has_facts_in_place,
-  is_alive_after, is_tree_after, tree_after,
+  dead_after, has_died_after, has_facts_in_place, is_alive_after, is_tree_after, tree_after,
 }
 import ./src/title { Estate, Title, title_today }
 import ./src/tree { Life, Member, Tree }
@@ -142,13 +142,9 @@ fn case_of(table: Table, family: Family) -> Case {
 
   // Nothing past this line can see the order in which the people were entered.
   people = by_id(family.people)
-  tree = Tree.new(family.deceased, people)
+  tree = checked_tree(table, family.deceased, people, family.since)
   proof permutation_has_same_items(people, family.people)
 
-  // A slip in the table comes first, since it could make a good fact look unknown.
-  table.check()
-  check_events(family.since, tree, table)
-  check_facts_in_place(family.since, tree)
   held = if family.since.is_empty() { none } else { Fraction.one() }
   Case.new(table, tree_after(0, family.since, tree.deceased, tree), held)
 }

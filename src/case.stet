@@ -22,12 +22,12 @@ pub type Case {
     @is_eligible[at] == (member.is_alive() and @bars[at].is_empty())
   }
 
+// The table and the family have passed the checks in input.stet.
 pub fn Case.new(table: Table, take tree: Tree, take held: Fraction? = none) -> Case fails Referral {
   claim if succeeds {
     identical(result.tree, tree) and result.held == held and result.is_under(table)
   }
 
-  table.check()
   groups = Groups.new(table, tree)
   verdicts = settle(table.exclusions, tree, groups) catch referral {
     fail naming_estate(referral, tree, held)

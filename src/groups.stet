@@ -1,6 +1,5 @@
 // Finds who is in each of the table's groups.
 
-import ./referral { Referral }
 import ./rules { Condition, Group, Step, Table }
 import ./tree { Tree }
 
@@ -8,10 +7,8 @@ import ./tree { Tree }
 pub type Groups { by_name: Map<Text, List<Size>> }
   claim every _, members in @by_name { members.all_distinct(at => at) }
 
-pub fn Groups.new(table: Table, tree: Tree) -> Groups fails Referral {
-  claim if succeeds { result.are_of(table, tree) }
-
-  check_facts(table, tree)
+pub fn Groups.new(table: Table, tree: Tree) -> Groups {
+  claim result.are_of(table, tree)
 
   var by_name = Map<Text, List<Size>>()
   for name, group in table.groups { by_name[name] = members_of(group, tree) }
@@ -99,18 +96,6 @@ pub spec fn Groups.counted(self, condition: Condition, tree: Tree, is_eligible: 
 // Whether a rule's conditions are all met, if these are the people who are eligible.
 pub spec fn Groups.meet(self, when: [Condition], tree: Tree, is_eligible: [Bool]) -> Bool {
   every condition in when { condition.includes(@counted(condition, tree, is_eligible)) }
-}
-
-// A misspelled "renounced" would otherwise give someone land.
-fn check_facts(table: Table, tree: Tree) {
-  for member in tree.members {
-    fact = member.facts.first_where(fact => not table.facts.has(fact)) else continue
-    fail Referral {
-      kind: :invalid_family,
-      message: "{member.label} is entered as \"{fact}\", which the table doesn't list as a fact.",
-      people: [member.person.id],
-    }
-  }
 }
 
 fn members_of(group: Group, tree: Tree) -> List<Size> {

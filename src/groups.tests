@@ -44,17 +44,6 @@ test "facts narrow a group" {
   expect found(Group { path: [:descendant], lacking: ["abroad"] }) == "bo di"
 }
 
-test "a fact that the table doesn't list is refused" {
-  expect Groups.new(
-    table_with(Group { path: [:child] }),
-    tree_of("ed; bo <ed #minr"),
-  ) fails Referral {
-    kind: :invalid_family,
-    message: `bo is entered as "minr", which the table doesn't list as a fact.`,
-    ..,
-  }
-}
-
 test "a condition counts the excluded only if it says so, and never the dead" {
   tree = tree_of("ed; bo <ed; cy <ed; di <ed !dead")
   groups = Groups.new(table_with(Group { path: [:child] }), tree)

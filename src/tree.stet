@@ -106,13 +106,10 @@ pub spec fn Tree.is_of(self, deceased_id: Str, people: [Person]) -> Bool {
     }
 }
 
+// Refuses people who can't form a tree: first for a shared id, and then for an unknown parent, a
+// circle of parents, a deceased who is missing or survived, and a spouse who is unknown or oneself.
 pub fn Tree.new(deceased_id: Str, people: [Person]) -> Tree fails Referral {
   claim if succeeds { result.is_of(deceased_id, people) }
-
-  without_id = people.filter(person => person.id.is_blank()).map(person => "\"{person.name}\"")
-  if not without_id.is_empty() {
-    fail invalid_family([], "No id is entered for {listed(without_id.sorted())}.")
-  }
 
   ordered = parents_first(people)
   places = places_by_id(ordered)
@@ -124,9 +121,7 @@ pub fn Tree.new(deceased_id: Str, people: [Person]) -> Tree fails Referral {
     fail invalid_family([deceased_id], "The deceased, \"{deceased_id}\", is entered as a survivor.")
   }
 
-  tree = Tree { members: linked(ordered, places), deceased, places }
-  tree.check_all_related()
-  tree
+  Tree { members: linked(ordered, places), deceased, places }
 }
 
 pub spec fn Tree.has_people_of(self, other: Tree) -> Bool {
@@ -311,22 +306,4 @@ fn turned_around(links: [List<Size>]) -> List<List<Size>> {
   }
 
   backs
-}
-
-// Otherwise a forgotten link would silently cost someone their share.
-fn Tree.check_all_related(self) {
-  links = Graph.of(@members, (edges, member) => {
-    for relative in member.parents + member.children + member.spouses { edges.add(relative) }
-  })
-
-  var strangers = List<Size>()
-  for at, is_related in links.reached([@deceased]) {
-    if not is_related { strangers.push(at) }
-  }
-
-  if strangers.is_empty() { return }
-  fail invalid_family(
-    @ids(strangers),
-    "No parent or marriage links {@labels(strangers)} to the deceased.",
-  )
 }
