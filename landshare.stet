@@ -11,7 +11,7 @@ import ./src/family { Event, Family, Person }
 import ./src/fixed { gives, overlap }
 import ./src/fraction { Fraction }
 import ./src/groups { anyone_is_found }
-import ./src/input { checked_tree }
+import ./src/input { checked_tree, read_family, read_table }
 import ./src/outcome { fixed_share_is_never_lost, follows_table, has_grounds }
 import ./src/plot { Plot, total }
 import ./src/referral { Referral }
@@ -52,7 +52,7 @@ Answer is Json
 
 // Takes a table and a family as JSON, and returns `{"division": …}` or `{"referral": …}`.
 export fn divide_json(table_json: [u8], family_json: [u8]) -> Text {
-  json.encode(answer(rules.read(table_json), family.read(family_json)) catch referral {
+  json.encode(answer(read_table(table_json), read_family(family_json)) catch referral {
     Answer.referral(referral)
   })
 }

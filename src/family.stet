@@ -2,8 +2,7 @@
 
 import json { Json }
 
-import ./area { Area, max_area }
-import ./referral { Referral, invalid_family }
+import ./area { Area }
 
 pub data Person {
   id: Text,
@@ -31,15 +30,3 @@ pub data Family {
 }
 
 pub Family is Json { null_is_none = false }
-
-// Reads a family strictly, since a misspelled field that was skipped would change who inherits.
-pub fn read(source: [u8]) -> Family fails Referral {
-  json.decode_strict<Family>(source) catch e {
-    if e.path == "area" and e.cause is :invalid {
-      allowed = "a whole number of square metres, from 1 to {max_area.with_commas()}"
-      fail invalid_family([], "The area must be {allowed}, written in digits alone.")
-    }
-
-    fail invalid_family([], "The family can't be read: {e.public_message()}")
-  }
-}

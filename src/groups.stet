@@ -73,7 +73,7 @@ spec fn is_next(step: Step, is_start: [Bool], at: Size, tree: Tree) -> Bool {
 pub spec fn Groups.of(self, name: Str) -> [Size] { @by_name.get(name) else [] }
 
 pub fn Groups.members(self, name: Str) -> [Size] {
-  require @by_name.has(name)  // `Table.check` refuses a rule whose group isn't defined.
+  require @by_name.has(name)  // `check_table` refuses a rule whose group isn't defined.
   claim result == @of(name)
 
   @by_name[name]

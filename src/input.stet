@@ -1,15 +1,38 @@
-// Refuses a table or a family that has a slip in it, before any estate is divided.
+// Reads a table and a family, and refuses them if they have a slip, before any estate is divided.
+//
+// Only the first slip is reported. The table is read first, then the family, and then
+// `checked_tree` runs the other checks. They're written here in that order.
 
 import graph { Graph }
+import json
 
-import ./family { Event, Person }
-import ./referral { Referral, invalid_family, listed }
-import ./rules { Table }
+import ./area { max_area }
+import ./family { Event, Family, Person }
+import ./referral { Referral, invalid_family, invalid_table, listed }
+import ./rules { Condition, Table }
 import ./since { can_count, has_facts_in_place }
 import ./tree { Tree }
 
-// Runs every check, and returns the family's tree. Only the first slip is reported, so the order of
-// these calls decides which one the clerk hears of.
+// Reads a table strictly, since a misspelled field that was skipped would change who inherits.
+pub fn read_table(source: [u8]) -> Table fails Referral {
+  json.decode_strict<Table>(source) catch e {
+    fail invalid_table([], "The table can't be read: {e.public_message()}")
+  }
+}
+
+// Reads a family just as strictly.
+pub fn read_family(source: [u8]) -> Family fails Referral {
+  json.decode_strict<Family>(source) catch e {
+    if e.path == "area" and e.cause is :invalid {
+      allowed = "a whole number of square metres, from 1 to {max_area.with_commas()}"
+      fail invalid_family([], "The area must be {allowed}, written in digits alone.")
+    }
+
+    fail invalid_family([], "The family can't be read: {e.public_message()}")
+  }
+}
+
+// Runs every check on what was read, and returns the family's tree.
 pub fn checked_tree(table: Table, deceased: Str, people: [Person], since: [Event]) -> Tree
     fails Referral {
   claim if succeeds { result.is_of(deceased, people) }
@@ -22,7 +45,7 @@ pub fn checked_tree(table: Table, deceased: Str, people: [Person], since: [Event
   check_all_related(tree)
 
   // The table comes before the facts, since a slip in it could make a good fact look unknown.
-  table.check()
+  check_table(table)
   check_events(since, tree, table)
   check_facts_in_place(since, tree)
   check_facts(table, tree)
@@ -51,6 +74,75 @@ fn check_all_related(tree: Tree) {
   fail invalid_family(
     tree.ids(strangers),
     "No parent or marriage links {tree.labels(strangers)} to the deceased.",
+  )
+}
+
+// Finds the mistakes that show without a family.
+fn check_table(table: Table) {
+  for name, group in table.groups {
+    if (group.having + group.lacking).first_where(fact => not table.facts.has(fact)) is some(fact) {
+      fail invalid_table(
+        [],
+        "The group \"{name}\" uses the fact \"{fact}\", which the table doesn't list.",
+      )
+    }
+
+    if group.having.first_where(fact => group.lacking.has(fact)) is some(fact) {
+      fail invalid_table(
+        [],
+        "The group \"{name}\" has the fact \"{fact}\" in both \"having\" and \"lacking\".",
+      )
+    }
+  }
+
+  var ids = Set<Text>()
+  for rule in table.exclusions { check_rule(rule.id, rule.group, rule.when, table, edit ids) }
+  for rule in table.remainders { check_rule(rule.id, rule.group, rule.when, table, edit ids) }
+  for rule in table.fixed_shares {
+    check_rule(rule.id, rule.group, rule.when, table, edit ids)
+    if rule.share.is_zero() or rule.share.exceeds_one() {
+      fail invalid_table([rule.id], "The share in rule {rule.id} has to be above 0, and at most 1.")
+    }
+  }
+}
+
+fn check_rule(id: Str, group: Str, when: [Condition], table: Table, edit ids: Set<Text>) {
+  if not ids.add(id) { fail invalid_table([id], "Two rules have the id {id}.") }
+
+  check_defined(id, group, table)
+  for condition in when {
+    check_defined(id, condition.group, table)
+    if condition.at_least == 0 and condition.at_most is none {
+      fail invalid_table([id], "Rule {id} has a condition that sets no limit.")
+    }
+
+    if condition.at_most is some(most) and most < condition.at_least {
+      fail invalid_table([id], "Rule {id} has a condition that can never be met.")
+    }
+  }
+
+  if when.first_where(one => when.any(other => rules_out(one, other))) is some(one) {
+    fail invalid_table(
+      [id],
+      "Rule {id} has two conditions on \"{one.group}\" that can never both be met.",
+    )
+  }
+}
+
+// Whether one condition's upper limit is too low for the other to be met.
+fn rules_out(one: Condition, other: Condition) -> Bool {
+  most = one.at_most else return false
+
+  // If only the other counts the excluded, they could make up the difference.
+  if other.counts_excluded and not one.counts_excluded { return false }
+  other.at_least > most and other.group == one.group
+}
+
+fn check_defined(rule_id: Str, group: Str, table: Table) {
+  if table.groups.has(group) { return }
+  fail invalid_table(
+    [rule_id],
+    "Rule {rule_id} uses the group \"{group}\", which the table doesn't define.",
   )
 }
 

@@ -3,7 +3,6 @@
 import json { Json }
 
 import ./fraction { Fraction }
-import ./referral { Referral, invalid_table }
 
 pub type Wording = Text where not it.is_blank(), "can't be blank"
 pub type Count = Int where it >= 0, "can't be negative"
@@ -69,82 +68,6 @@ pub data Table {
 }
 
 pub Table is Json
-
-// Reads a table strictly, since a misspelled field that was skipped would change who inherits.
-pub fn read(source: [u8]) -> Table fails Referral {
-  json.decode_strict<Table>(source) catch e {
-    fail invalid_table([], "The table can't be read: {e.public_message()}")
-  }
-}
-
-// Finds the mistakes that show without a family.
-pub fn Table.check(self) fails Referral {
-  for name, group in @groups {
-    if (group.having + group.lacking).first_where(fact => not @facts.has(fact)) is some(fact) {
-      fail invalid_table(
-        [],
-        "The group \"{name}\" uses the fact \"{fact}\", which the table doesn't list.",
-      )
-    }
-
-    if group.having.first_where(fact => group.lacking.has(fact)) is some(fact) {
-      fail invalid_table(
-        [],
-        "The group \"{name}\" has the fact \"{fact}\" in both \"having\" and \"lacking\".",
-      )
-    }
-  }
-
-  var ids = Set<Text>()
-  for rule in @exclusions { @check_rule(rule.id, rule.group, rule.when, edit ids) }
-  for rule in @remainders { @check_rule(rule.id, rule.group, rule.when, edit ids) }
-  for rule in @fixed_shares {
-    @check_rule(rule.id, rule.group, rule.when, edit ids)
-    if rule.share.is_zero() or rule.share.exceeds_one() {
-      fail invalid_table([rule.id], "The share in rule {rule.id} has to be above 0, and at most 1.")
-    }
-  }
-}
-
-fn Table.check_rule(self, id: Str, group: Str, when: [Condition], edit ids: Set<Text>) {
-  if not ids.add(id) { fail invalid_table([id], "Two rules have the id {id}.") }
-
-  @check_group(id, group)
-  for condition in when {
-    @check_group(id, condition.group)
-    if condition.at_least == 0 and condition.at_most is none {
-      fail invalid_table([id], "Rule {id} has a condition that sets no limit.")
-    }
-
-    if condition.at_most is some(most) and most < condition.at_least {
-      fail invalid_table([id], "Rule {id} has a condition that can never be met.")
-    }
-  }
-
-  if when.first_where(one => when.any(other => one.rules_out(other))) is some(one) {
-    fail invalid_table(
-      [id],
-      "Rule {id} has two conditions on \"{one.group}\" that can never both be met.",
-    )
-  }
-}
-
-// Whether this condition's upper limit is too low for the other to be met.
-fn Condition.rules_out(self, other: Condition) -> Bool {
-  most = @at_most else return false
-
-  // If only the other counts the excluded, they could make up the difference.
-  if other.counts_excluded and not @counts_excluded { return false }
-  other.at_least > most and other.group == @group
-}
-
-fn Table.check_group(self, rule_id: Str, group: Str) {
-  if @groups.has(group) { return }
-  fail invalid_table(
-    [rule_id],
-    "Rule {rule_id} uses the group \"{group}\", which the table doesn't define.",
-  )
-}
 
 pub spec fn Condition.includes(self, count: Int) -> Bool {
   @at_least <= count <= (@at_most else count)

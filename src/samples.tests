@@ -4,6 +4,7 @@
 // p8 Hana and p9 Ivo. The sample with later deaths adds p10, Jana.
 
 import ./family { Family, Person }
+import ./input { read_family, read_table }
 import ./rules { Table }
 import ./sketch { events_of }
 
@@ -13,13 +14,13 @@ pub const anton_json: [u8] = embed "../samples/family.json"
 pub const later_json: [u8] = embed "../samples/later.json"
 pub const widow_json: [u8] = embed "../samples/widow.json"
 
-pub fn valley() -> Table { rules.read(valley_json) }
+pub fn valley() -> Table { read_table(valley_json) }
 
-pub fn hill() -> Table { rules.read(hill_json) }
+pub fn hill() -> Table { read_table(hill_json) }
 
-pub fn anton() -> Family { family.read(anton_json) }
+pub fn anton() -> Family { read_family(anton_json) }
 
-pub fn later() -> Family { family.read(later_json) }
+pub fn later() -> Family { read_family(later_json) }
 
 pub fn clara_renounced() -> Family { with_own_facts(anton(), "p3", ["renounced"]) }
 

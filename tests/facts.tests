@@ -4,6 +4,7 @@ import random
 
 import ../landshare { divide }
 import ../src/family { Family }
+import ../src/input { read_family }
 import ../src/rules { Table }
 import ../src/samples { anton, later, later_json, valley, with_own_facts, with_since }
 import ./answers { owners, refusal }
@@ -37,12 +38,12 @@ test "both go back even at a death that leaves no estate" {
 
 test "an empty list counts as no facts" {
   death = `{"died": "p3", "facts": {"p10": ["renounced"], "p3": []}}`
-  entered = family.read(later_json.replace(`{"died": "p3"}`, death))
+  entered = read_family(later_json.replace(`{"died": "p3"}`, death))
   expect owners(divide(valley(), entered)) == "Fenna 53/128, Goran 7/32, Hana 61/192, Jana 19/384"
 }
 
 fn with_birth_facts(facts: Str) -> Family {
-  family.read(later_json.replace(`"born": "p10"`, `"born": "p10", "facts": ` + facts))
+  read_family(later_json.replace(`"born": "p10"`, `"born": "p10", "facts": ` + facts))
 }
 
 test "a birth's facts may be empty, but can't name anyone, even with an empty list" {

@@ -3,6 +3,7 @@
 import ../landshare { Division, divide, divide_json }
 import ../src/area { Area }
 import ../src/family { Family }
+import ../src/input { read_family }
 import ../src/rules { Table }
 import ../src/samples {
   anton, anton_json, entry_of, hill, later_json, valley, valley_json, widow_json,
@@ -15,7 +16,7 @@ const only_clara = `{"deceased":"p1","people":[{"id":"p1","name":"Anton","surviv
 
 fn with_area(source: [u8], area: Str) -> List<u8> { concat([`{"area":`, area, ",", source[1..]]) }
 
-fn divided(source: [u8], table: Table = valley()) -> Division { divide(table, family.read(source)) }
+fn divided(source: [u8], table: Table = valley()) -> Division { divide(table, read_family(source)) }
 
 test "each share is given in square metres" {
   division = divided(with_area(anton_json, "3200"))
