@@ -46,9 +46,10 @@ pub fn checked_tree(table: Table, deceased: Str, people: [Person], since: [Event
 
   // The table comes before the facts, since a slip in it could make a good fact look unknown.
   check_table(table)
-  check_events(since, tree, table)
-  check_facts_in_place(since, tree)
-  check_facts(table, tree)
+  births = check_events(since, tree, table)
+  check_children_come_later(births, tree)
+  check_facts_in_place(since, births, tree)
+  check_own_facts_listed(tree, table)
   tree
 }
 
@@ -146,31 +147,48 @@ fn check_defined(rule_id: Str, group: Str, table: Table) {
   )
 }
 
-// Refuses a list that can't have happened. That includes a slip at a death which leaves no estate.
-fn check_events(since: [Event], tree: Tree, table: Table) {
-  var born_at = Map<Size, Size>(), dead = Set<Size>()
+// For each person whose birth is listed, by id, its place in `since`.
+type Births = Map<Text, Size>
+
+// Refuses an entry of `since` that can't have happened, or has a fact that the table doesn't list.
+// That includes a death which leaves no estate. Returns the births, for the checks that follow.
+fn check_events(since: [Event], tree: Tree, table: Table) -> Births {
+  claim if succeeds { has_every_birth(result, since) }
+
+  var births = Births(), dead = Set<Size>()
   for index, event in since {
+    invariant has_every_birth(births, since[..index])
+
     at = subject_of(event, index, tree)
     if not tree.members[at].person.survived {
       fail refusal(at, "is listed in \"since\", but isn't entered as a survivor", tree)
     }
 
-    if event.died is not none {
+    if event.born is some(id) {
+      if births.has(id) { fail refusal(at, "is born twice", tree) }
+      if dead.has(at) { fail refusal(at, "dies before being born", tree) }
+      if not event.facts.is_empty() {
+        fail refusal(at, "is born with facts, which only a death may have", tree)
+      }
+
+      births[id] = index
+    } else {
       if not dead.add(at) { fail refusal(at, "dies twice", tree) }
-      check_facts_at_death(at, event.facts, tree, table)
-      continue
-    }
 
-    if born_at.has(at) { fail refusal(at, "is born twice", tree) }
-    if dead.has(at) { fail refusal(at, "dies before being born", tree) }
-    if not event.facts.is_empty() {
-      fail refusal(at, "is born with facts, which only a death may have", tree)
+      // The ids are sorted, so that the order of entry doesn't choose which slip is reported.
+      for id in event.facts.keys().sorted() {
+        check_listed(event.facts[id], find(id, tree), at, tree, table)
+      }
     }
-
-    born_at[at] = index
   }
 
-  check_children_come_later(born_at, tree)
+  births
+}
+
+spec fn has_every_birth(births: Births, since: [Event]) -> Bool {
+  every index, event in since {
+    if event.born is some(id) { births.get(id) == index }
+  }
 }
 
 fn refusal(at: Size, problem: Str, tree: Tree) -> Referral {
@@ -196,22 +214,11 @@ fn find(id: Str, tree: Tree) -> Size {
     else fail invalid_family([id], "The list \"since\" names \"{id}\", who isn't among the people.")
 }
 
-fn check_facts_at_death(deceased: Size, facts: Map<Text, List<Text>>, tree: Tree, table: Table) {
-  // The ids are sorted, so that the order of entry doesn't choose which slip is reported.
-  for id in facts.keys().sorted() {
-    at = find(id, tree)
-    fact = facts[id].first_where(fact => not table.facts.has(fact)) else continue
-    problem = "is entered as \"{fact}\" at the death of {tree.labels([deceased])}, and the table "
-      + "doesn't list that as a fact"
-    fail refusal(at, problem, tree)
-  }
-}
-
-// `born_at` gives, for each person whose birth is listed, its place in the list.
-fn check_children_come_later(born_at: Map<Size, Size>, tree: Tree) {
-  for parent, birth in born_at {
+fn check_children_come_later(births: Births, tree: Tree) {
+  for id, birth in births {
+    parent = find(id, tree)
     for child in tree.members[parent].children {
-      if born_at.get(child) is some(later) and later > birth { continue }
+      if births.get(tree.members[child].person.id) is some(later) and later > birth { continue }
       fail invalid_family(
         tree.ids([parent, child]),
         "The birth of {tree.labels([parent])} is listed, but that of their child "
@@ -222,20 +229,19 @@ fn check_children_come_later(born_at: Map<Size, Size>, tree: Tree) {
 }
 
 // Refuses a fact that could never count, since the clerk must have meant it for another estate.
-// `since` has passed `check_events`.
-fn check_facts_in_place(since: [Event], tree: Tree) {
+fn check_facts_in_place(since: [Event], births: Births, tree: Tree) {
+  proved require has_every_birth(births, since)
   claim if succeeds {
     every member in tree.members { has_facts_in_place(member.person, tree.deceased_id(), since) }
   }
 
-  born_at = births_by_id(since)
   for at, member in tree.members {
     invariant every i in 0..at {
       person = tree.members[i].person
-      person.facts.is_empty() or (i != tree.deceased and not born_at.has(person.id))
+      person.facts.is_empty() or (i != tree.deceased and not births.has(person.id))
     }
 
-    check_can_count(member.person.facts, at, tree.deceased, born_at.has(member.person.id), tree)
+    check_can_count(member.person.facts, at, tree.deceased, births.has(member.person.id), tree)
   }
 
   for index, event in since {
@@ -250,24 +256,10 @@ fn check_facts_in_place(since: [Event], tree: Tree) {
       }
 
       deceased = subject_of(event, index, tree)
-      is_unborn = born_at.get(id) is some(birth) and birth >= index
+      is_unborn = births.get(id) is some(birth) and birth >= index
       check_can_count(event.facts[id], find(id, tree), deceased, is_unborn, tree)
     }
   }
-}
-
-// Returns each birth's place in the list.
-fn births_by_id(since: [Event]) -> Map<Text, Size> {
-  claim every index, event in since {
-    if event.born is some(id) { result.get(id) is some(birth) and birth >= index }
-  }
-
-  var born_at = Map<Text, Size>()
-  for index, event in since {
-    if event.born is some(id) { born_at[id] = index }
-  }
-
-  born_at
 }
 
 // `facts` are about the person at `at`, for the estate of the one at `deceased`.
@@ -287,14 +279,22 @@ fn misplaced(fact: Str, at: Size, problem: Str, tree: Tree) -> Referral {
   refusal(at, "is entered as \"{fact}\" for {problem}. {advice}", tree)
 }
 
-// A misspelled "renounced" would otherwise give someone land.
-fn check_facts(table: Table, tree: Tree) {
-  for member in tree.members {
-    fact = member.facts.first_where(fact => not table.facts.has(fact)) else continue
-    fail Referral {
-      kind: :invalid_family,
-      message: "{member.label} is entered as \"{fact}\", which the table doesn't list as a fact.",
-      people: [member.person.id],
-    }
+fn check_own_facts_listed(tree: Tree, table: Table) {
+  for at, member in tree.members {
+    check_listed(member.person.facts, at, tree.deceased, tree, table)
   }
+}
+
+// A misspelled "renounced" would otherwise give someone land. `facts` are about the person at `at`,
+// for the estate of the one at `deceased`.
+fn check_listed(facts: [Text], at: Size, deceased: Size, tree: Tree, table: Table) {
+  fact = facts.first_where(fact => not table.facts.has(fact)) else return
+  problem = if deceased == tree.deceased {
+    "is entered as \"{fact}\", which the table doesn't list as a fact"
+  } else {
+    "is entered as \"{fact}\" at the death of {tree.labels([deceased])}, and the table doesn't "
+      + "list that as a fact"
+  }
+
+  fail refusal(at, problem, tree)
 }
