@@ -13,13 +13,14 @@ import ./src/fraction { Fraction }
 import ./src/groups { anyone_is_found }
 import ./src/input { checked_tree, read_family, read_table }
 import ./src/outcome { fixed_share_is_never_lost, follows_table, has_grounds }
+import ./src/phrases { Phrases }
 import ./src/plot { Plot, total }
 import ./src/referral { Referral }
 import ./src/rules { Exclusion, FixedShare, Table }
 import ./src/since {
   dead_after, has_died_after, has_facts_in_place, is_alive_after, is_tree_after, tree_after,
 }
-import ./src/title { Estate, Title, title_today }
+import ./src/title { Estate, Title, is_case_after, title_today }
 import ./src/tree { Life, Member, Tree }
 
 pub type Standing = inherits | excluded | did_not_survive | no_share | died_since
@@ -127,15 +128,8 @@ fn Division.measure(edit self, area: Area, tree: Tree) {
 }
 
 fn case_of(table: Table, family: Family) -> Case {
-  claim if succeeds {
-    result.tree.is_of(family.deceased, family.people) and result.is_under(table)
-  }
-
-  claim if succeeds { is_tree_after(0, family.since, result.tree) }
-  claim if succeeds {
-    family.since.is_empty() or (result.held is some(held) and held.equals(1, 1))
-  }
-
+  claim if succeeds { result.tree.is_of(family.deceased, family.people) }
+  claim if succeeds { is_case_after(result, 0, family.since, table, result.tree) }
   claim if succeeds {
     every person in family.people { has_facts_in_place(person, family.deceased, family.since) }
   }
@@ -145,15 +139,19 @@ fn case_of(table: Table, family: Family) -> Case {
   tree = checked_tree(table, family.deceased, people, family.since)
   proof permutation_has_same_items(people, family.people)
 
-  held = if family.since.is_empty() { none } else { Fraction.one() }
-  Case.new(table, tree_after(0, family.since, tree.deceased, tree), held)
+  phrases = if family.since.is_empty() {
+    Phrases.for_the_plot()
+  } else {
+    Phrases.for_estate_of(tree.members[tree.deceased])
+  }
+
+  Case.new(table, tree_after(0, family.since, tree.deceased, tree), Fraction.one(), phrases)
 }
 
 fn by_id(people: [Person]) -> List<Person> { people.sorted_by(person => person.id) }
 
 fn divide_case(table: Table, case: Case, since: [Event]) -> Division {
-  proved require case.is_under(table) and is_tree_after(0, since, case.tree)
-  proved require since.is_empty() or (case.held is some(held) and held.equals(1, 1))
+  proved require is_case_after(case, 0, since, table, case.tree)
   claim if succeeds { result.adds_up() }
   claim if succeeds { result.lists_members(case.tree) }
   claim if succeeds { result.area is none and result.has_square_metres(case.tree) }

@@ -3,6 +3,7 @@
 import ./exclusions { Bar, are_bars_of, covers, settle }
 import ./fraction { Fraction }
 import ./groups { Groups }
+import ./phrases { Phrases }
 import ./referral { Referral }
 import ./rules { Condition, Exclusion, Table }
 import ./tree { Tree }
@@ -10,9 +11,9 @@ import ./tree { Tree }
 // `is_eligible` and `bars` have an item for each person in the tree.
 pub type Case {
   pub readonly tree: Tree,
-  // How much of the plot the deceased held. It's none if the family has no later births or deaths,
-  // and then nothing says whose estate it was.
-  pub readonly held: Fraction?,
+  // How much of the plot the deceased held, which is all of it at the first death.
+  pub readonly held: Fraction,
+  pub readonly phrases: Phrases,
   pub readonly groups: Groups,
   pub readonly is_eligible: List<Bool>,
   pub readonly bars: List<List<Bar>>,
@@ -23,30 +24,25 @@ pub type Case {
   }
 
 // The table and the family have passed the checks in input.stet.
-pub fn Case.new(table: Table, take tree: Tree, take held: Fraction? = none) -> Case fails Referral {
+pub fn Case.new(table: Table, take tree: Tree, take held: Fraction, take phrases: Phrases) -> Case
+    fails Referral {
   claim if succeeds {
     identical(result.tree, tree) and result.held == held and result.is_under(table)
   }
 
   groups = Groups.new(table, tree)
   verdicts = settle(table.exclusions, tree, groups) catch referral {
-    fail naming_estate(referral, tree, held)
+    fail phrases.applied_to(referral)
   }
 
-  Case { tree, held, groups, is_eligible: verdicts.is_eligible, bars: verdicts.bars }
-}
-
-pub fn naming_estate(take referral: Referral, tree: Tree, held: Fraction?) -> Referral {
-  claim result.kind == referral.kind
-
-  if held is none { return referral }
-  message = "{tree.estate_name()} can't be divided. {referral.message}"
-  Referral { ..referral, message, estate: tree.deceased_id() }
+  Case { tree, held, phrases, groups, is_eligible: verdicts.is_eligible, bars: verdicts.bars }
 }
 
 // Turns a fraction of this estate into one of the whole plot.
 pub fn Case.in_plot(self, share: Fraction) -> Fraction {
-  if @held is some(held) { share.times(held) } else { share }
+  // Multiplying by one would only put the share in lowest terms again, which is slow for a long
+  // one.
+  if @held.is_one() { share } else { share.times(@held) }
 }
 
 pub spec fn Case.may_inherit(self, at: Int) -> Bool { @is_eligible.get(at) == true }

@@ -3,11 +3,11 @@
 import ./case { Case }
 import ./exclusions { Bar }
 import ./fixed { Award }
-import ./fraction { Fraction }
 import ./groups { forebears }
 import ./outcome { Outcome }
 import ./remainder { Descent }
-import ./rules { Condition, Exclusion, Remainder, Table }
+import ./rules { Condition, Exclusion, FixedShare, Remainder, Table }
+import ./fraction
 
 pub type Kind =
   | did_not_survive
@@ -31,7 +31,7 @@ pub data Reason {
   kind: Kind,
   text: Text,
   rule: Text? = none,
-  gives: Fraction? = none,
+  gives: fraction.Fraction? = none,
   estate: Text? = none,
 }
 
@@ -78,13 +78,11 @@ fn all_reasons(at: Size, about_land: [Reason], table: Table, case: Case) -> List
   claim not result.is_empty()
   claim if case.tree.survived(at) and not case.is_eligible[at] { result[0].kind is :excluded }
 
-  own = why_ineligible(at, table, case) + about_land
-  with_estate(if own.is_empty() { [why_no_rule(at, case)] } else { own }, case)
-}
+  var reasons = why_ineligible(at, table, case) + about_land
+  if reasons.is_empty() { reasons.push(why_no_rule(at, case)) }
+  for edit reason in reasons { reason.estate = case.phrases.estate }
 
-fn with_estate(take reasons: List<Reason>, case: Case) -> List<Reason> {
-  if case.held is none { return reasons }
-  reasons.map(reason => Reason { ..reason, estate: case.tree.deceased_id() })
+  reasons
 }
 
 // Returns what the rules that give land did for each person, or why they did nothing.
@@ -105,11 +103,6 @@ fn land_reasons(table: Table, case: Case, outcome: Outcome) -> List<List<Reason>
 }
 
 fn name(at: Size, case: Case) -> Str { case.tree.members[at].label }
-
-// The words that say whose estate a sentence is about, if that has to be said.
-fn from_estate(case: Case) -> Text {
-  if case.held is none { "" } else { " from {case.tree.estate_name()}" }
-}
 
 fn why_ineligible(at: Size, table: Table, case: Case) -> List<Reason> {
   proved require case.is_under(table)
@@ -136,10 +129,11 @@ fn why_excluded(at: Size, bar: Bar, table: Table, case: Case) -> Reason {
     ""
   }
 
-  text = "{name(at, case)} is excluded{from_estate(case)}{line} by rule {rule.id}: {rule.text}"
+  text = "{name(at, case)} is excluded{case.phrases.from_land}{line} by rule {rule.id}: {rule.text}"
   Reason { kind: :excluded, text, rule: rule.id }
 }
 
+// Gives the share that the rule awards, and then any reduction of it.
 fn why_fixed_share(
   at: Size,
   award: Award,
@@ -148,40 +142,29 @@ fn why_fixed_share(
   outcome: Outcome,
 ) -> List<Reason> {
   rule = table.fixed_shares[award.rule]
-  after_reduction = outcome.after_fixed.share_of(at)
-  given = case.in_plot(after_reduction)
-  is_reduced = outcome.awarded.exceeds_one()
+  kept = outcome.after_fixed.share_of(at)
+  gives = case.in_plot(kept)
+  has_share = "{name(at, case)} has a fixed share of {case.phrases.part_of_land(award.share)}"
+  under_rule = "{how_split(award, rule)} under rule {rule.id}: {rule.text}"
 
-  // A fixed share is a fraction of the estate, so what it comes to in the plot is said as well.
-  estate = if case.held is none { "the plot" } else { case.tree.estate_name() }
-  comes_to = if given == after_reduction { "" } else { " ({given.of_the_plot()})" }
-  share = if award.share.is_one() and case.held is none {
-    "the whole plot"
-  } else if award.share.is_one() {
-    "the whole of {estate}"
-  } else {
-    "{award.share} of {estate}"
+  // What's kept is a fraction of the estate, so what it comes to in the plot is said as well.
+  comes_to = if gives == kept { "" } else { " ({gives.of_the_plot()})" }
+  if not outcome.awarded.exceeds_one() {
+    text = has_share + comes_to + under_rule
+    return [Reason { kind: :fixed_share, text, rule: rule.id, gives }]
   }
 
-  split = if rule.each or award.takers == 1 {
-    ""
-  } else {
-    ", one of {award.takers} equal parts of {rule.share},"
-  }
+  reduction = "The fixed shares add up to {outcome.awarded} times {case.phrases.land}, so all are "
+    + "reduced in the same proportion, and {award.share} becomes {kept}{comes_to}."
+  [
+    Reason { kind: :fixed_share, text: has_share + under_rule, rule: rule.id, gives },
+    Reason { kind: :reduced, text: reduction, rule: rule.id },
+  ]
+}
 
-  text = "{name(at, case)} has a fixed share of {share}{if is_reduced { "" } else { comes_to }}"
-    + "{split} under rule {rule.id}: {rule.text}"
-  var reasons: List<Reason> = [Reason { kind: :fixed_share, text, rule: rule.id, gives: given }]
-  if is_reduced {
-    reasons.push(Reason {
-      kind: :reduced,
-      text: "The fixed shares add up to {outcome.awarded} times {estate}, so all are reduced in the same "
-        + "proportion, and {award.share} becomes {after_reduction}{comes_to}.",
-      rule: rule.id,
-    })
-  }
-
-  reasons
+fn how_split(award: Award, rule: FixedShare) -> Text {
+  if rule.each or award.takers == 1 { return "" }
+  ", one of {award.takers} equal parts of {rule.share},"
 }
 
 // Tells each heir what reached them, and says where the land of those who can't inherit went.
@@ -189,7 +172,7 @@ fn add_transfers(edit reasons: List<List<Reason>>, descent: Descent, table: Tabl
   claim if exclude_nobody(old reasons) { exclude_nobody(reasons) }
 
   rule = table.remainders[descent.rule]
-  from = from_estate(case)
+  from = case.phrases.from_land
   for transfer in descent.transfers {
     giver = name(transfer.giver, case)
     is_first = transfer.giver == case.tree.deceased
@@ -237,15 +220,15 @@ fn add_why_nothing(edit reasons: List<List<Reason>>, table: Table, case: Case, o
 }
 
 fn why_no_rule(at: Size, case: Case) -> Reason {
-  text = "No rule in the table gives {name(at, case)} a share{from_estate(case)}."
+  text = "No rule in the table gives {name(at, case)} a share{case.phrases.from_land}."
   Reason { kind: :no_rule, text }
 }
 
 // Tells the case's deceased what they held, and who took it.
 pub fn why_estate_passed(heirs: [Size], case: Case) -> Reason {
-  text = "{name(case.tree.deceased, case)} has since died, and {case.tree.estate_name()}, "
-    + "{case.in_plot(Fraction.one()).of_the_plot()}, passed to {case.tree.labels(heirs)}."
-  Reason { kind: :died_since, text, estate: case.tree.deceased_id() }
+  text = "{name(case.tree.deceased, case)} has since died, and {case.phrases.land}, "
+    + "{case.held.of_the_plot()}, passed to {case.tree.labels(heirs)}."
+  Reason { kind: :died_since, text, estate: case.phrases.estate }
 }
 
 pub fn why_no_estate(at: Size, case: Case) -> Reason {
@@ -257,7 +240,8 @@ pub fn why_no_estate(at: Size, case: Case) -> Reason {
 data Obstacle { kind: Kind, why: Text }
 
 fn why_nothing(at: Size, rule_id: Str, obstacle: Obstacle, case: Case) -> Reason {
-  text = "Rule {rule_id} gives {name(at, case)} nothing{from_estate(case)}, since {obstacle.why}."
+  text =
+    "Rule {rule_id} gives {name(at, case)} nothing{case.phrases.from_land}, since {obstacle.why}."
   Reason { kind: obstacle.kind, text, rule: rule_id }
 }
 

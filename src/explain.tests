@@ -1,12 +1,13 @@
 import ./outcome { work_out }
 import ./samples { valley }
 import ./since { tree_after }
-import ./sketch { events_of, fraction_of, tree_of }
+import ./sketch { events_of, quarter_estate, sole_estate, tree_of }
+import ./fraction
 
 fn told(id: Str, sketch: Str, since: Str = "") -> List<Text> {
   table = valley()
   tree = tree_of(sketch)
-  case = Case.new(table, tree_after(0, events_of(since), tree.deceased, tree))
+  case = sole_estate(table, tree_after(0, events_of(since), tree.deceased, tree))
   reasons_of(id, table, case).map(reason => "{reason.kind.name}: {reason.text}")
 }
 
@@ -17,9 +18,9 @@ fn reasons_of(id: Str, table: Table, case: Case) -> List<Reason> {
 
 // Gives what each reason adds and says, if the deceased held a quarter of the plot.
 fn told_of_a_quarter(id: Str, sketch: Str, table: Table = valley()) -> List<Text> {
-  reasons = reasons_of(id, table, Case.new(table, tree_of(sketch), fraction_of("1/4")))
+  reasons = reasons_of(id, table, quarter_estate(table, tree_of(sketch)))
   expect reasons.all(reason => reason.estate == "ed")
-  reasons.map(reason => "{reason.gives else Fraction.zero()}: {reason.text}")
+  reasons.map(reason => "{reason.gives else fraction.Fraction.zero()}: {reason.text}")
 }
 
 const clan = "ed <pa +flo +gia; pa !dead; sis <pa; niece <sis; flo; gia; al <ed; kid <al; "
@@ -81,7 +82,7 @@ test "someone eligible who gets nothing is told what stood in the way" {
 test "a condition that isn't met is given with the family's own count" {
   var table = valley()
   table.fixed_shares.retain(rule => rule.id == "F2")
-  case = Case.new(table, tree_of("ed +flo; flo; al <ed; bo <ed"))
+  case = sole_estate(table, tree_of("ed +flo; flo; al <ed; bo <ed"))
   at = case.groups.members("spouses")[0]
   expect explain(table, case, work_out(table, case))[at] == [
     Reason {
@@ -101,7 +102,7 @@ test "a share that's for each member isn't said to be split" {
 test "a nearer heir isn't blamed if the rule wouldn't pass down anyway" {
   var table = valley()
   table.remainders[0].passes_down = false
-  case = Case.new(table, tree_of("ed; al <ed; kid <al"))
+  case = sole_estate(table, tree_of("ed; al <ed; kid <al"))
   expect explain(table, case, work_out(table, case))[2]
     == [Reason { kind: :no_rule, text: "No rule in the table gives kid a share." }]
 }
@@ -146,9 +147,9 @@ test "only the share that's left after a reduction is given as part of the plot"
 
 test "the whole of an estate isn't called the whole plot" {
   var table = valley()
-  table.fixed_shares[1].share = Fraction.one()
+  table.fixed_shares[1].share = fraction.Fraction.one()
   expect told_of_a_quarter("flo", "ed +flo; flo", table)[0]
     .starts_with("1/4: flo has a fixed share of the whole of ed's estate (1/4 of the plot) under")
-  expect reasons_of("flo", table, Case.new(table, tree_of("ed +flo; flo")))[0].text
+  expect reasons_of("flo", table, sole_estate(table, tree_of("ed +flo; flo")))[0].text
     .starts_with("flo has a fixed share of the whole plot under")
 }

@@ -269,12 +269,13 @@ fn check_can_count(facts: [Text], at: Size, deceased: Size, is_unborn: Bool, tre
   fact = facts.first() else return
   if at == deceased { fail misplaced(fact, at, "their own estate", tree) }
   if is_unborn {
-    fail misplaced(fact, at, "{tree.labels([deceased])}'s estate, but wasn't born yet", tree)
+    fail misplaced(fact, at, "{tree.members[deceased].estate_name()}, but wasn't born yet", tree)
   }
 }
 
 fn misplaced(fact: Str, at: Size, problem: Str, tree: Tree) -> Referral {
-  advice = "A fact about {tree.estate_name()} belongs on the relative's own entry, and one about a "
+  first_estate = tree.members[tree.deceased].estate_name()
+  advice = "A fact about {first_estate} belongs on the relative's own entry, and one about a "
     + "later estate belongs with that death in \"since\""
   refusal(at, "is entered as \"{fact}\" for {problem}. {advice}", tree)
 }

@@ -1,6 +1,6 @@
 // Applies a table's rules in turn, and keeps what each stage decided.
 
-import ./case { Case, naming_estate }
+import ./case { Case }
 import ./fixed { Award, amounts, amounts_are_due, are_due, award, gives, overlap }
 import ./flow { Flow }
 import ./fraction { Common, Fraction }
@@ -29,9 +29,7 @@ pub fn work_out(table: Table, case: Case) -> Outcome fails Referral {
   claim if overlap(table.fixed_shares, case) { fails Referral { kind: :rules_conflict, .. } }
   claim if fails referral { has_grounds(referral.kind, table, case) }
 
-  awards = award(table.fixed_shares, case) catch referral {
-    fail naming_estate(referral, case.tree, case.held)
-  }
+  awards = award(table.fixed_shares, case) catch referral { fail case.phrases.applied_to(referral) }
 
   asked = amounts(awards)
   proof amounts_are_due(asked, awards, table.fixed_shares, case)
@@ -39,7 +37,7 @@ pub fn work_out(table: Table, case: Case) -> Outcome fails Referral {
 
   var plot = copy after_fixed
   descent = distribute(edit plot, table.remainders, case) catch referral {
-    fail naming_estate(referral, case.tree, case.held)
+    fail case.phrases.applied_to(referral)
   }
 
   fewest = plot.in_fewest_parts()

@@ -1,5 +1,5 @@
 import ./rules { Exclusion }
-import ./sketch { bare_table, fraction_of, if_any, tree_of }
+import ./sketch { bare_table, fraction_of, if_any, quarter_estate, tree_of }
 
 test "each kind of referral says whose estate it was, and its amounts are of the whole plot" {
   fixed = FixedShare { id: "F1", text: "Half.", group: "spouses", share: fraction_of("1/2") }
@@ -28,7 +28,7 @@ test "each kind of referral says whose estate it was, and its amounts are of the
     ),
   )
 
-  _ = work_out(table, Case.new(table, tree_of("ed +flo; flo"), fraction_of("1/4"))) catch referral {
+  _ = work_out(table, quarter_estate(table, tree_of("ed +flo; flo"))) catch referral {
     expect referral.kind == kind and referral.estate == "ed"
     expect referral.message.starts_with("ed's estate can't be divided. {words}")
     return

@@ -3,6 +3,7 @@
 import ./case { Case }
 import ./family { Event, Family, Person }
 import ./fraction { Fraction }
+import ./phrases { Phrases }
 import ./rules { Condition, Exclusion, Group, Table }
 import ./tree { Tree }
 
@@ -69,10 +70,20 @@ pub fn if_any(group: Str) -> List<Condition> { [Condition { group, at_least: 1 }
 
 pub fn if_no(group: Str) -> List<Condition> { [Condition { group, at_most: 0 }] }
 
+pub fn sole_estate(table: Table, take tree: Tree) -> Case {
+  Case.new(table, tree, Fraction.one(), Phrases.for_the_plot())
+}
+
+// One estate of several, whose deceased held a quarter of the plot.
+pub fn quarter_estate(table: Table, take tree: Tree) -> Case {
+  phrases = Phrases.for_estate_of(tree.members[tree.deceased])
+  Case.new(table, tree, fraction_of("1/4"), phrases)
+}
+
 // A case in which those who renounced are excluded.
 pub fn case_of(sketch: Str) -> Case {
   exclusion = Exclusion { id: "E", text: "Out.", group: "renouncers" }
-  Case.new(Table { ..bare_table(), exclusions: [exclusion] }, tree_of(sketch))
+  sole_estate(Table { ..bare_table(), exclusions: [exclusion] }, tree_of(sketch))
 }
 
 pub fn fraction_of(text: Str) -> Fraction {

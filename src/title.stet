@@ -6,6 +6,7 @@ import ./family { Event }
 import ./fixed { overlap }
 import ./fraction { Fraction }
 import ./outcome { Outcome, follows_table, has_grounds, work_out }
+import ./phrases { Phrases }
 import ./plot { Plot }
 import ./referral { Referral }
 import ./rules { Table }
@@ -24,7 +25,6 @@ pub data Title { plot: Plot, reasons: List<List<Reason>>, estates: List<Estate> 
 // `first` is the first estate, and `since` has been checked against its tree.
 pub fn title_today(table: Table, first: Case, since: [Event]) -> Title fails Referral {
   proved require is_case_after(first, 0, since, table, first.tree)
-  proved require since.is_empty() or (first.held is some(held) and held.equals(1, 1))
   claim if succeeds { result.stands_after(since.size, since, table, first) }
   claim if succeeds {
     is_held_by_the_living(result.plot, since.size, since, first.tree)
@@ -77,14 +77,15 @@ fn Title.apply(edit self, index: Size, since: [Event], table: Table, first: Case
     return
   }
 
-  case = Case.new(table, tree_after(index + 1, since, at, first.tree), @plot.share_of(at))
+  phrases = Phrases.for_estate_of(first.tree.members[at])
+  case = Case.new(table, tree_after(index + 1, since, at, first.tree), @plot.share_of(at), phrases)
   prove is_case_after(case, index + 1, since, table, first.tree)
   @pass_on(table, case)
 }
 
 // Divides all that the case's deceased holds.
 fn Title.pass_on(edit self, table: Table, case: Case) {
-  proved require case.is_under(table) and case.held is not none
+  proved require case.is_under(table)
   proved require @plot.held.size == case.tree.members.size and @reasons.size == @plot.held.size
   claim if succeeds {
     @divides(old self, table, case) and @keeps_reasons_of(old self)
@@ -129,7 +130,7 @@ fn later_reasons(table: Table, case: Case, outcome: Outcome) -> List<List<Reason
 
 // `shares` is how the estate was divided.
 fn estate_of(case: Case, shares: Plot) -> Estate {
-  proved require case.held is not none and shares.held.size == case.tree.members.size
+  proved require shares.held.size == case.tree.members.size
   claim result.records(shares, case)
 
   holders = shares.holders()
@@ -143,11 +144,11 @@ fn estate_of(case: Case, shares: Plot) -> Estate {
 
   heirs.sort_by(heir => heir.id[..])
   deceased = case.tree.members[case.tree.deceased].person
-  Estate { id: deceased.id, name: deceased.name, held: case.in_plot(Fraction.one()), heirs }
+  Estate { id: deceased.id, name: deceased.name, held: case.held, heirs }
 }
 
 fn heir_of(at: Size, case: Case, shares: Plot) -> Heir {
-  proved require case.held is not none and at < shares.held.size and at < case.tree.members.size
+  proved require at < shares.held.size and at < case.tree.members.size
   claim result.records(at, shares, case)
 
   person = case.tree.members[at].person
@@ -167,7 +168,7 @@ pub spec fn is_case_after(
     and case.tree.has_people_of(family)
     and is_tree_after(done, since, case.tree)
     and if done == 0 {
-      case.tree.deceased == family.deceased
+      case.tree.deceased == family.deceased and case.held.equals(1, 1)
     } else {
       since.get(done - 1) is some(event) and event.died == case.tree.deceased_id()
     }
@@ -241,9 +242,8 @@ spec fn Title.follows(
 }
 
 spec fn holds_share_of(case: Case, plot: Plot) -> Bool {
-  held = case.held else return false
   plot.held.get(case.tree.deceased) is some(parts)
-    and held.equals(parts.value(), plot.whole.value())
+    and case.held.equals(parts.value(), plot.whole.value())
 }
 
 spec fn Title.keeps_reasons_of(self, before: Title) -> Bool {
@@ -269,9 +269,8 @@ spec fn Title.divides(self, before: Title, table: Table, case: Case) -> Bool {
 
 // The heirs are just those who have any of `shares`, each once.
 spec fn Estate.records(self, shares: Plot, case: Case) -> Bool {
-  held = case.held else return false
   @id == case.tree.deceased_id()
-    and @held.equals(held.numerator.value(), held.denominator.value())
+    and @held.equals(case.held.numerator.value(), case.held.denominator.value())
     and @heirs.all_distinct(heir => heir.id)
     and (every heir in @heirs {
       any at, parts in shares.held { parts.value() > 0 and heir.records(at, shares, case) }
@@ -283,11 +282,10 @@ spec fn Estate.records(self, shares: Plot, case: Case) -> Bool {
 
 // The heir's fraction is their share of the estate, times the estate's share of the plot.
 spec fn Heir.records(self, at: Int, shares: Plot, case: Case) -> Bool {
-  held = case.held else return false
   parts = shares.held.get(at) else return false
   case.tree.members.get(at)?.person.id == @id
     and @fraction.equals(
-      parts.value() * held.numerator.value(),
-      shares.whole.value() * held.denominator.value(),
+      parts.value() * case.held.numerator.value(),
+      shares.whole.value() * case.held.denominator.value(),
     )
 }

@@ -7,7 +7,8 @@ fn title_of(sketch: Str) -> Title {
   table = valley()
   since = events_of(sketch)
   tree = tree_of(clan)
-  first = Case.new(table, tree_after(0, since, tree.deceased, tree), Fraction.one())
+  phrases = Phrases.for_estate_of(tree.members[tree.deceased])
+  first = Case.new(table, tree_after(0, since, tree.deceased, tree), Fraction.one(), phrases)
   title_today(table, first, since)
 }
 

@@ -25,6 +25,8 @@ pub data Member {
 
 pub fn Member.is_alive(self) -> Bool { @life is :alive }
 
+pub fn Member.estate_name(self) -> Text { "{@label}'s estate" }
+
 // The family at one death. Everyone comes after their parents, so one pass over `members` goes down
 // all the branches.
 pub type Tree {
@@ -64,8 +66,6 @@ pub fn Tree.place_of(self, id: Str) -> Size? {
 pub fn Tree.ids(self, places: [Size]) -> List<Text> { places.map(at => @members[at].person.id) }
 
 pub fn Tree.deceased_id(self) -> Str { @members[@deceased].person.id }
-
-pub fn Tree.estate_name(self) -> Text { "{@members[@deceased].label}'s estate" }
 
 pub fn Tree.labels(self, places: [Size]) -> Text { listed(places.map(at => @members[at].label)) }
 
