@@ -1,4 +1,9 @@
 // Turns exact shares into whole square metres, which still add up to the plot's area.
+//
+// README.md gives the three steps, and they're written here in that order. The terms that the
+// claims use are in area_proof.stet.
+
+part area_proof
 
 import big { Nat }
 
@@ -33,7 +38,7 @@ pub fn square_metres(holdings: [Holding], whole: Nat, area: Area) -> List<Int> {
   handout.bring_branches_up(queue, floors, whole)
   handout.give_the_rest(queue, floors, whole)
 
-  metres = rounded_up_at(handout.has_had_one, floors)
+  metres = with_odd_metres(handout.has_had_one, floors)
   proof queue_order_is_fair(
     metres,
     handout.has_had_one,
@@ -46,12 +51,57 @@ pub fn square_metres(holdings: [Holding], whole: Nat, area: Area) -> List<Int> {
   metres
 }
 
+// A share is exactly `metres` and `lost / whole` square metres.
+data Floor { metres: Int, lost: Nat, branch: Size }
+
+// Step 1 rounds each share down, and queues the holders.
+fn rounded_down(holding: Holding, whole: Nat, area: Area) -> Floor {
+  claim result.is_of(holding, whole.value(), area)
+
+  exact =
+    holding.parts.mul(Nat.from_u64(u64(area))).div_rem(whole) else panic("a plot has some parts")
+  metres = exact.quotient.to_u64() else panic("no share is larger than the plot")
+  Floor { metres: Int(metres), lost: exact.remainder, branch: holding.branch }
+}
+
+// Returns the places of those who lost anything by rounding down, the greatest loss first.
+fn queue_for_spare(floors: [Floor], holdings: [Holding]) -> List<Size> {
+  proved require floors.size == holdings.size
+  claim is_queue(result, floors, holdings)
+  claim result.size == floors.count(floor => floor.lost.value() > 0)
+
+  var queue = List<Size>()
+  for at, floor in floors {
+    invariant queue.all_distinct(i => i) and every i in queue { i < at }
+
+    if not floor.lost.is_zero() { queue.push(at) }
+  }
+
+  queue.sort_with((one, other) => comes_first(one, other, floors, holdings))
+  prove every i in 0..queue.size {
+    every j in 0..i {
+      queue[i] != queue[j] and not comes_first(queue[i], queue[j], floors, holdings)
+    }
+  }
+
+  queue
+}
+
+// A tie goes by name before place. Places follow the ids, which a service may give out in the order
+// of entry.
+fn comes_first(one: Size, other: Size, floors: [Floor], holdings: [Holding]) -> Bool {
+  order = floors[one].lost.compare(floors[other].lost)
+  if order != 0 { return order > 0 }
+  (holdings[one].name[..], one) < (holdings[other].name[..], other)
+}
+
 // The odd metres, as they're given out. `has_had_one` is by holding. `owed` is how far each branch
 // is below its exact area, in units of `1 / whole` square metres.
 data Handout { spare: Int, has_had_one: List<Bool>, owed: List<Nat> }
 
 fn Handout.new(spare: Int, floors: [Floor], whole: Nat) -> Handout {
   proved require whole.value() > 0 and spare * whole.value() == all_lost(floors)
+  proved require every floor in floors { floor.lost.value() < whole.value() }
   claim result.is_sound(floors, whole.value()) and result.is_exact(floors, whole.value())
   claim result.odd_metres() == spare and every had in result.has_had_one { not had }
 
@@ -70,9 +120,9 @@ fn Handout.new(spare: Int, floors: [Floor], whole: Nat) -> Handout {
   Handout { spare, has_had_one, owed }
 }
 
-// Brings each branch up to its exact area rounded down.
+// Step 2 brings each branch up to its exact area rounded down.
 fn Handout.bring_branches_up(edit self, queue: [Size], floors: [Floor], whole: Nat) {
-  proved require has_the_losers(queue, floors, whole.value())
+  proved require has_the_losers(queue, floors)
   proved require @is_sound(floors, whole.value()) and @is_exact(floors, whole.value())
   proved require every had in @has_had_one { not had }
   claim @is_sound(floors, whole.value()) and @odd_metres() == (old self).odd_metres()
@@ -98,9 +148,10 @@ fn Handout.bring_branches_up(edit self, queue: [Size], floors: [Floor], whole: N
   }
 }
 
-// No branch is owed a whole metre any more, so none takes a second.
+// Step 3 gives out the metres that are left. No branch is owed a whole one any more, so none takes
+// a second.
 fn Handout.give_the_rest(edit self, queue: [Size], floors: [Floor], whole: Nat) {
-  proved require has_the_losers(queue, floors, whole.value())
+  proved require has_the_losers(queue, floors)
   proved require @is_sound(floors, whole.value()) and @spare >= 0
   proved require every floor in floors { @owed[floor.branch].value() < whole.value() }
   proved require keeps_order(@has_had_one, queue, floors, whole.value())
@@ -156,275 +207,10 @@ fn Handout.give(edit self, at: Size, floors: [Floor], whole: Nat) {
   @owed[branch] = @owed[branch].checked_sub(whole) else Nat.zero()
 }
 
-spec fn Handout.odd_metres(self) -> Int { @spare + @has_had_one.count(had => had) }
-
-// `owed` is right, no branch is a whole metre over, and the spare metres are all still owed.
-spec fn Handout.is_sound(self, floors: [Floor], whole: Int) -> Bool {
-  whole > 0
-    and @has_had_one.size == floors.size
-    and (every at, floor in floors {
-      floor.branch < @owed.size and (floor.lost.value() > 0 or not @has_had_one[at])
-    })
-    and (every branch, own in @owed {
-      own.value() == max(gap(branch, @has_had_one, floors, whole), 0)
-        and gap(branch, @has_had_one, floors, whole) > -whole
-    })
-    and @spare * whole <= total(@owed)
-}
-
-// No branch is over its exact area, so the spare metres are just what's owed.
-spec fn Handout.is_exact(self, floors: [Floor], whole: Int) -> Bool {
-  @spare * whole == total(@owed)
-    and every branch in 0..@owed.size { gap(branch, @has_had_one, floors, whole) >= 0 }
-}
-
-// How far a branch is below its exact area.
-spec fn gap(branch: Int, has_had_one: [Bool], floors: [Floor], whole: Int) -> Int {
-  last = floors.last() else return 0
-  at = floors.size - 1
-  own = last.lost.value() - if has_had_one.get(at) == true { whole } else { 0 }
-  gap(branch, has_had_one, floors[..at], whole) + if last.branch == branch { own } else { 0 }
-}
-
-// Someone is passed over in the queue only for the sake of keeping the branches even.
-spec fn keeps_order(has_had_one: [Bool], queue: [Size], floors: [Floor], whole: Int) -> Bool {
-  every j in 0..queue.size {
-    every i in 0..j {
-      if has_had_one[queue[j]] and not has_had_one[queue[i]] {
-        (served, passed) = (floors[queue[j]].branch, floors[queue[i]].branch)
-        served != passed
-          and (gap(served, has_had_one, floors, whole) >= 0
-            or gap(passed, has_had_one, floors, whole) <= 0)
-      }
-    }
-  }
-}
-
-// The queue has just those who lost anything, each once, and nobody lost a whole metre.
-spec fn has_the_losers(queue: [Size], floors: [Floor], whole: Int) -> Bool {
-  queue.all_distinct(at => at)
-    and (every at in queue { at < floors.size })
-    and (every floor in floors { floor.lost.value() < whole })
-    and every at, floor in floors { queue.has(at) == (floor.lost.value() > 0) }
-}
-
-spec fn all_lost(floors: [Floor]) -> Int { floors.sum(floor => floor.lost.value()) }
-
-// Returns the places of those who lost anything by rounding down, the greatest loss first.
-fn queue_for_spare(floors: [Floor], holdings: [Holding]) -> List<Size> {
-  proved require floors.size == holdings.size
-  claim is_queue(result, floors, holdings)
-  claim result.size == floors.count(floor => floor.lost.value() > 0)
-
-  var queue = List<Size>()
-  for at, floor in floors {
-    invariant queue.all_distinct(i => i) and every i in queue { i < at }
-
-    if not floor.lost.is_zero() { queue.push(at) }
-  }
-
-  queue.sort_with((one, other) => comes_first(one, other, floors, holdings))
-  prove every i in 0..queue.size {
-    every j in 0..i {
-      queue[i] != queue[j] and not comes_first(queue[i], queue[j], floors, holdings)
-    }
-  }
-
-  queue
-}
-
-spec fn is_queue(queue: [Size], floors: [Floor], holdings: [Holding]) -> Bool {
-  floors.size == holdings.size
-    and queue.all_distinct(at => at)
-    and (every at in queue { at < floors.size })
-    and (every at, floor in floors { queue.has(at) == (floor.lost.value() > 0) })
-    and every i in 0..queue.size {
-      every j in 0..i { comes_first(queue[j], queue[i], floors, holdings) }
-    }
-}
-
-fn rounded_up_at(has_had_one: [Bool], floors: [Floor]) -> List<Int> {
+fn with_odd_metres(has_had_one: [Bool], floors: [Floor]) -> List<Int> {
   proved require has_had_one.size == floors.size
   claim result.sum() == floors.sum(floor => floor.metres) + has_had_one.count(had => had)
-  claim is_rounded_up_at(result, has_had_one, floors)
+  claim has_odd_metres(result, has_had_one, floors)
 
   List.filled_by(floors.size, at => floors[at].metres + Int(has_had_one[at]))
-}
-
-spec fn is_rounded_up_at(metres: [Int], has_had_one: [Bool], floors: [Floor]) -> Bool {
-  metres.size == floors.size
-    and has_had_one.size == floors.size
-    and every at, floor in floors { metres[at] == floor.metres + Int(has_had_one[at]) }
-}
-
-pub spec fn parts_held(holdings: [Holding]) -> Int {
-  holdings.sum(holding => holding.parts.value())
-}
-
-// How far `metres` is below the exact share, in units of `1 / whole` square metres.
-spec fn shortfall(metres: Int, parts: Int, whole: Int, area: Int) -> Int {
-  parts * area - metres * whole
-}
-
-// Whether `metres` is less than one away from the exact share.
-pub spec fn is_near(metres: Int, parts: Int, whole: Int, area: Int) -> Bool {
-  -whole < shortfall(metres, parts, whole, area) < whole
-}
-
-// The shortfalls of a branch's members, added up.
-spec fn branch_shortfall(
-  branch: Int,
-  metres: [Int],
-  holdings: [Holding],
-  whole: Int,
-  area: Int,
-) -> Int {
-  last = holdings.last() else return 0
-  at = holdings.size - 1
-  own = shortfall(metres.get(at) else 0, last.parts.value(), whole, area)
-  branch_shortfall(branch, metres, holdings[..at], whole, area)
-    + if last.branch == branch { own } else { 0 }
-}
-
-// Whether each branch is less than one square metre away from its exact share.
-pub spec fn are_branches_near(metres: [Int], holdings: [Holding], whole: Int, area: Int) -> Bool {
-  every holding in holdings {
-    -whole < branch_shortfall(holding.branch, metres, holdings, whole, area) < whole
-  }
-}
-
-// A metre could move within a branch, or from one that's over its exact share to one that's under.
-// Nobody has such a metre that would leave them less short than the other is, were they to give it
-// up. If the two would be equally short, it's with the earlier name, or else the earlier place.
-pub spec fn are_fair(metres: [Int], holdings: [Holding], whole: Int, area: Int) -> Bool {
-  metres.size == holdings.size and every at, one in holdings {
-    every other_at, other in holdings {
-      could_move = one.branch == other.branch
-        or (branch_shortfall(one.branch, metres, holdings, whole, area) < 0
-          and branch_shortfall(other.branch, metres, holdings, whole, area) > 0)
-      without = shortfall(metres[at] - 1, one.parts.value(), whole, area)
-      others = shortfall(metres[other_at], other.parts.value(), whole, area)
-      not could_move
-        or without > others
-        or (without == others
-          and (one.name < other.name or (one.name == other.name and at < other_at)))
-    }
-  }
-}
-
-// A share is exactly `metres` and `lost / whole` square metres.
-data Floor { metres: Int, lost: Nat, branch: Size }
-
-spec fn Floor.is_of(self, holding: Holding, whole: Int, area: Int) -> Bool {
-  @lost.value() == shortfall(@metres, holding.parts.value(), whole, area)
-    and @lost.value() < whole
-    and @branch == holding.branch
-}
-
-fn rounded_down(holding: Holding, whole: Nat, area: Area) -> Floor {
-  claim result.is_of(holding, whole.value(), area)
-
-  exact =
-    holding.parts.mul(Nat.from_u64(u64(area))).div_rem(whole) else panic("a plot has some parts")
-  metres = exact.quotient.to_u64() else panic("no share is larger than the plot")
-  Floor { metres: Int(metres), lost: exact.remainder, branch: holding.branch }
-}
-
-// A tie goes by name before place. Places follow the ids, which a service may give out in the order
-// of entry.
-fn comes_first(one: Size, other: Size, floors: [Floor], holdings: [Holding]) -> Bool {
-  order = floors[one].lost.compare(floors[other].lost)
-  if order != 0 { return order > 0 }
-  (holdings[one].name[..], one) < (holdings[other].name[..], other)
-}
-
-proof fn losses_add_up(floors: [Floor], holdings: [Holding], whole: Int, area: Int) {
-  require floors.size == holdings.size
-  require every at, floor in floors { floor.is_of(holdings[at], whole, area) }
-
-  claim all_lost(floors) == parts_held(holdings) * area - floors.sum(floor => floor.metres) * whole
-
-  if floors.size > 0 {
-    losses_add_up(floors[..floors.size - 1], holdings[..holdings.size - 1], whole, area)
-  }
-}
-
-proof fn a_metre_narrows_one_gap(
-  at: Size,
-  before: [Bool],
-  after: [Bool],
-  floors: [Floor],
-  whole: Int,
-) {
-  require at < before.size, not before[at], after == before.with_item_at(at, true)
-  claim every branch: Int {
-    gap(branch, after, floors, whole)
-      == gap(branch, before, floors, whole)
-        - if at < floors.size and floors[at].branch == branch { whole } else { 0 }
-  }
-
-  if floors.size > 0 {
-    a_metre_narrows_one_gap(at, before, after, floors[..floors.size - 1], whole)
-  }
-}
-
-proof fn someone_is_waiting(branch: Int, has_had_one: [Bool], floors: [Floor], whole: Int) {
-  require floors.size <= has_had_one.size, every floor in floors { floor.lost.value() < whole }
-  claim gap(branch, has_had_one, floors, whole) <= 0 or any at, floor in floors {
-    floor.branch == branch and floor.lost.value() > 0 and not has_had_one[at]
-  }
-
-  if floors.size > 0 {
-    someone_is_waiting(branch, has_had_one, floors[..floors.size - 1], whole)
-  }
-}
-
-proof fn gaps_are_shortfalls(
-  metres: [Int],
-  has_had_one: [Bool],
-  floors: [Floor],
-  holdings: [Holding],
-  whole: Int,
-  area: Int,
-) {
-  require floors.size == holdings.size, floors.size <= metres.size, floors.size <= has_had_one.size
-  require every at, floor in floors {
-    floor.branch == holdings[at].branch
-      and shortfall(metres[at], holdings[at].parts.value(), whole, area)
-        == floor.lost.value() - if has_had_one[at] { whole } else { 0 }
-  }
-
-  claim every branch: Int {
-    branch_shortfall(branch, metres, holdings, whole, area)
-      == gap(branch, has_had_one, floors, whole)
-  }
-
-  if floors.size > 0 {
-    spec last = floors.size - 1
-    gaps_are_shortfalls(metres, has_had_one, floors[..last], holdings[..last], whole, area)
-  }
-}
-
-proof fn queue_order_is_fair(
-  metres: [Int],
-  has_had_one: [Bool],
-  queue: [Size],
-  floors: [Floor],
-  holdings: [Holding],
-  whole: Int,
-  area: Int,
-) {
-  require is_queue(queue, floors, holdings), is_rounded_up_at(metres, has_had_one, floors)
-  require keeps_order(has_had_one, queue, floors, whole)
-  require every at, floor in floors {
-    floor.is_of(holdings[at], whole, area)
-      and (floor.lost.value() > 0 or not has_had_one[at])
-      and -whole < gap(floor.branch, has_had_one, floors, whole) < whole
-  }
-
-  claim every at, holding in holdings { is_near(metres[at], holding.parts.value(), whole, area) }
-  claim are_branches_near(metres, holdings, whole, area)
-  claim are_fair(metres, holdings, whole, area)
-
-  gaps_are_shortfalls(metres, has_had_one, floors, holdings, whole, area)
 }
