@@ -4,7 +4,7 @@ import big { Nat }
 import json { Json }
 
 import ./src/area { Area, Holding, are_branches_near, are_fair, is_near, square_metres }
-import ./src/branches { branch_of, branches_of }
+import ./src/branches { branch_of, branch_of_each }
 import ./src/case { Case }
 import ./src/explain { Reason, name_exclusions }
 import ./src/family { Event, Family, Person }
@@ -115,7 +115,7 @@ fn Division.measure(edit self, area: Area, tree: Tree) {
   proved require @adds_up()
   claim @area == area and @has_square_metres(tree) and @differs_only_in_area(old self)
 
-  branches = branches_of(tree)
+  branches = branch_of_each(tree)
   holdings = @shares.map(share => {
     at = tree.place_of(share.id) else panic("each share is a member's")
     Holding { name: share.name, parts: share.parts, branch: branches[at] }

@@ -7,7 +7,7 @@ type Heads = nobody | just(Size) | several
 
 // Returns each person's branch. That's a child of the deceased with all their descendants, and goes
 // by that child's place. Anyone in no such branch, or in several, is alone, and goes by their own.
-pub fn branches_of(tree: Tree) -> List<Size> {
+pub fn branch_of_each(tree: Tree) -> List<Size> {
   claim result.size == tree.members.size
   claim every at, branch in result { branch == branch_of(at, tree) }
 

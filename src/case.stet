@@ -84,7 +84,7 @@ pub fn Case.first_unmet(self, when: [Condition]) -> Condition? {
 }
 
 // Says how a condition isn't met, in words that follow a rule's name.
-pub fn Case.shortfall(self, condition: Condition) -> Text {
+pub fn Case.why_unmet(self, condition: Condition) -> Text {
   count = @count(condition)
   limit = if condition.at_most is some(most) and count > most {
     if most == 0 { "no" } else { "at most {most}" }

@@ -1,6 +1,6 @@
-import ./sketch { case_of }
+import ./sketch { case_excluding_renouncers }
 
-test "a shortfall gives the limit that was missed, and whom it counts" {
+test "an unmet condition is explained by the limit that was missed, and whom it counts" {
   (condition, words) = each(
     (
       Condition { group: "children", at_least: 3, at_most: 4 },
@@ -16,6 +16,6 @@ test "a shortfall gives the limit that was missed, and whom it counts" {
     ),
   )
 
-  case = case_of("ed; al <ed; bo <ed; cy <ed #renounced; di <ed !dead")
-  expect case.shortfall(condition) == "needs {words}"
+  case = case_excluding_renouncers("ed; al <ed; bo <ed; cy <ed #renounced; di <ed !dead")
+  expect case.why_unmet(condition) == "needs {words}"
 }

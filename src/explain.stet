@@ -246,7 +246,7 @@ fn why_nothing(at: Size, rule_id: Str, obstacle: Obstacle, case: Case) -> Reason
 }
 
 fn unmet(when: [Condition], case: Case) -> Obstacle? {
-  Obstacle { kind: :condition_unmet, why: "it {case.shortfall(try case.first_unmet(when))}" }
+  Obstacle { kind: :condition_unmet, why: "it {case.why_unmet(try case.first_unmet(when))}" }
 }
 
 // Returns, for each person in the branches of a remainder rule, what stands in their way.

@@ -1,12 +1,12 @@
 import ./rules { Condition }
-import ./sketch { case_of, fraction_of, if_any, if_no }
+import ./sketch { case_excluding_renouncers, fraction_of, if_any, if_no }
 
 fn rule(id: Str, group: Str, share: Str, when: [Condition] = []) -> FixedShare {
   FixedShare { id, text: "Fixed.", group, when, share: fraction_of(share) }
 }
 
 fn awarded(rules: [FixedShare], sketch: Str) -> Text {
-  case = case_of(sketch)
+  case = case_excluding_renouncers(sketch)
   var found = List<Text>()
   for at, own in award(rules, case) {
     given = own else continue

@@ -59,10 +59,10 @@ pub spec fn impasse(rules: [Remainder], case: Case) -> Kind? {
 // For each person, those whom they hand land to. The deceased hands it to the rule's group, someone
 // eligible keeps it, and anyone else hands it to their children. Only branches with an heir count.
 pub spec fn branches_under(rule: Remainder, case: Case) -> [List<Size>] {
-  range_list(0, case.tree.members.size).map(at => branches_of(at, rule, case))
+  range_list(0, case.tree.members.size).map(at => takers_from(at, rule, case))
 }
 
-spec fn branches_of(at: Int, rule: Remainder, case: Case) -> [Size] {
+spec fn takers_from(at: Int, rule: Remainder, case: Case) -> [Size] {
   if at == case.tree.deceased { return with_heirs(case.groups.of(rule.group), rule, case) }
   if case.may_inherit(at) { return [] }
   member = case.tree.members.get(at) else return []
@@ -174,7 +174,7 @@ fn no_heir(rules: [Remainder], case: Case, rest: Fraction) -> Referral {
   by_id = rules.sorted_by(rule => rule.id)
   for rule in by_id {
     message += if case.first_unmet(rule.when) is some(condition) {
-      " Rule {rule.id} {case.shortfall(condition)}."
+      " Rule {rule.id} {case.why_unmet(condition)}."
     } else {
       " Rule {rule.id} finds nobody eligible through \"{rule.group}\"."
     }
@@ -205,7 +205,7 @@ fn pass_down(edit plot: Plot, rule: Remainder, case: Case) -> List<Transfer> {
 
     if case.is_eligible[at] or plot.held[at].is_zero() { continue }
     children = member.children.filter(child => has_heir[child])
-    prove children == branches_of(at, rule, case) by {
+    prove children == takers_from(at, rule, case) by {
       filter_same(member.children, child => has_heir[child], child => finds_heir(child, rule, case))
     }
 
@@ -239,7 +239,7 @@ proof fn passes_further(
   case: Case,
 ) {
   require is_passed_down(start, before, rule, case), giver < case.tree.members.size
-  require after.is_split_of(before, giver, branches_of(giver, rule, case))
+  require after.is_split_of(before, giver, takers_from(giver, rule, case))
   claim is_passed_down(start, after, rule, case)
 
   branches = branches_under(rule, case)

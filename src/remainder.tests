@@ -1,5 +1,5 @@
 import ./fraction { over_common_denominator }
-import ./sketch { case_of, fraction_of, if_no }
+import ./sketch { case_excluding_renouncers, fraction_of, if_no }
 
 fn rule(id: Str, group: Str, rank: Int = 1) -> Remainder {
   Remainder { id, text: "Rest.", group, rank, passes_down: true }
@@ -7,7 +7,7 @@ fn rule(id: Str, group: Str, rank: Int = 1) -> Remainder {
 
 // Divides what's left after flo, if she's in the family, has had `fixed`.
 fn shares(rules: [Remainder], sketch: Str, fixed: Str = "0") -> Text {
-  case = case_of(sketch)
+  case = case_excluding_renouncers(sketch)
   asked =
     case.tree.members.map(member => fraction_of(if member.label == "flo" { fixed } else { "0" }))
   var plot = Plot.new(over_common_denominator(asked), case.tree.deceased)

@@ -81,7 +81,7 @@ pub fn quarter_estate(table: Table, take tree: Tree) -> Case {
 }
 
 // A case in which those who renounced are excluded.
-pub fn case_of(sketch: Str) -> Case {
+pub fn case_excluding_renouncers(sketch: Str) -> Case {
   exclusion = Exclusion { id: "E", text: "Out.", group: "renouncers" }
   sole_estate(Table { ..bare_table(), exclusions: [exclusion] }, tree_of(sketch))
 }

@@ -7,7 +7,7 @@ import random
 import ../landshare { Division, Share, Standing, divide }
 import ../src/family { Family, Person }
 import ../src/rules { Table }
-import ./cases { random_later_case }
+import ./generators { random_later_case }
 import ./model { ruling_on }
 
 data Amount { top: Nat, bottom: Nat }

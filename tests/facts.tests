@@ -8,7 +8,7 @@ import ../src/input { read_family }
 import ../src/rules { Table }
 import ../src/samples { anton, later, later_json, valley, with_own_facts, with_since }
 import ./answers { owners, refusal }
-import ./cases { random_later_case }
+import ./generators { random_later_case }
 
 fn slip_in(entered: Family) -> Text { refusal(:invalid_family, valley(), entered) }
 

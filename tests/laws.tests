@@ -9,7 +9,7 @@ import ../src/family { Family }
 import ../src/fraction { Fraction, over_common_denominator }
 import ../src/plot { sum_of }
 import ../src/rules { Table }
-import ./cases { random_family, random_later_case, random_table }
+import ./generators { random_family, random_later_case, random_table }
 
 // Half of these have later births and deaths, and half have an area.
 fn random_case(edit rng: Rng) -> (Table, Family) {

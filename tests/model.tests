@@ -8,7 +8,7 @@ import ../landshare { Division, Share, divide }
 import ../src/family { Family, Person }
 import ../src/referral { Referral }
 import ../src/rules { Condition, Exclusion, Remainder, Step, Table }
-import ./cases { random_family, random_table }
+import ./generators { random_family, random_table }
 
 data Ratio { top: Int = 0, bottom: Int = 1 }
 
