@@ -1,7 +1,7 @@
 // Turns exact shares into whole square metres, which still add up to the plot's area.
 //
-// README.md gives the three steps, and they're written here in that order. The terms that the
-// claims use are in area_proof.stet.
+// README.md gives the three steps, and they're written here in that order. After them come the
+// terms of what's claimed to callers. Those that only the proof needs are in area_proof.stet.
 
 part area_proof
 
@@ -213,4 +213,59 @@ fn with_odd_metres(has_had_one: [Bool], floors: [Floor]) -> List<Int> {
   claim has_odd_metres(result, has_had_one, floors)
 
   List.filled_by(floors.size, at => floors[at].metres + Int(has_had_one[at]))
+}
+
+pub spec fn parts_held(holdings: [Holding]) -> Int {
+  holdings.sum(holding => holding.parts.value())
+}
+
+// How far `metres` is below the exact share, in units of `1 / whole` square metres.
+spec fn shortfall(metres: Int, parts: Int, whole: Int, area: Int) -> Int {
+  parts * area - metres * whole
+}
+
+// Whether `metres` is less than one away from the exact share.
+pub spec fn is_near(metres: Int, parts: Int, whole: Int, area: Int) -> Bool {
+  -whole < shortfall(metres, parts, whole, area) < whole
+}
+
+// The shortfalls of a branch's members, added up.
+spec fn branch_shortfall(
+  branch: Int,
+  metres: [Int],
+  holdings: [Holding],
+  whole: Int,
+  area: Int,
+) -> Int {
+  last = holdings.last() else return 0
+  at = holdings.size - 1
+  own = shortfall(metres.get(at) else 0, last.parts.value(), whole, area)
+  branch_shortfall(branch, metres, holdings[..at], whole, area)
+    + if last.branch == branch { own } else { 0 }
+}
+
+// Whether each branch is less than one square metre away from its exact share.
+pub spec fn are_branches_near(metres: [Int], holdings: [Holding], whole: Int, area: Int) -> Bool {
+  every holding in holdings {
+    -whole < branch_shortfall(holding.branch, metres, holdings, whole, area) < whole
+  }
+}
+
+// A metre could move within a branch, or from one that's over its exact share to one that's under.
+// Nobody has such a metre that would leave them less short than the other is, were they to give it
+// up. If the two would be equally short, it's with the earlier name, or else the earlier place.
+pub spec fn are_fair(metres: [Int], holdings: [Holding], whole: Int, area: Int) -> Bool {
+  metres.size == holdings.size and every at, one in holdings {
+    every other_at, other in holdings {
+      could_move = one.branch == other.branch
+        or (branch_shortfall(one.branch, metres, holdings, whole, area) < 0
+          and branch_shortfall(other.branch, metres, holdings, whole, area) > 0)
+      without = shortfall(metres[at] - 1, one.parts.value(), whole, area)
+      others = shortfall(metres[other_at], other.parts.value(), whole, area)
+      not could_move
+        or without > others
+        or (without == others
+          and (one.name < other.name or (one.name == other.name and at < other_at)))
+    }
+  }
 }
