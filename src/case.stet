@@ -40,8 +40,7 @@ pub fn Case.new(table: Table, take tree: Tree, take held: Fraction, take phrases
 
 // Turns a fraction of this estate into one of the whole plot.
 pub fn Case.in_plot(self, share: Fraction) -> Fraction {
-  // Multiplying by one would only put the share in lowest terms again, which is slow for a long
-  // one.
+  // Multiplying by one would put the share in lowest terms again, which takes time.
   if @held.is_one() { share } else { share.times(@held) }
 }
 

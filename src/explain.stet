@@ -3,11 +3,11 @@
 import ./case { Case }
 import ./exclusions { Bar }
 import ./fixed { Award }
+import ./fraction { Fraction }
 import ./groups { forebears }
 import ./outcome { Outcome }
 import ./remainder { Descent }
 import ./rules { Condition, Exclusion, FixedShare, Remainder, Table }
-import ./fraction
 
 pub type Kind =
   | did_not_survive
@@ -31,7 +31,7 @@ pub data Reason {
   kind: Kind,
   text: Text,
   rule: Text? = none,
-  gives: fraction.Fraction? = none,
+  gives: Fraction? = none,
   estate: Text? = none,
 }
 

@@ -2,7 +2,6 @@ import ./outcome { work_out }
 import ./samples { valley }
 import ./since { tree_after }
 import ./sketch { events_of, quarter_estate, sole_estate, tree_of }
-import ./fraction
 
 fn told(id: Str, sketch: Str, since: Str = "") -> List<Text> {
   table = valley()
@@ -20,7 +19,7 @@ fn reasons_of(id: Str, table: Table, case: Case) -> List<Reason> {
 fn told_of_a_quarter(id: Str, sketch: Str, table: Table = valley()) -> List<Text> {
   reasons = reasons_of(id, table, quarter_estate(table, tree_of(sketch)))
   expect reasons.all(reason => reason.estate == "ed")
-  reasons.map(reason => "{reason.gives else fraction.Fraction.zero()}: {reason.text}")
+  reasons.map(reason => "{reason.gives else Fraction.zero()}: {reason.text}")
 }
 
 const clan = "ed <pa +flo +gia; pa !dead; sis <pa; niece <sis; flo; gia; al <ed; kid <al; "
@@ -147,7 +146,7 @@ test "only the share that's left after a reduction is given as part of the plot"
 
 test "the whole of an estate isn't called the whole plot" {
   var table = valley()
-  table.fixed_shares[1].share = fraction.Fraction.one()
+  table.fixed_shares[1].share = Fraction.one()
   expect told_of_a_quarter("flo", "ed +flo; flo", table)[0]
     .starts_with("1/4: flo has a fixed share of the whole of ed's estate (1/4 of the plot) under")
   expect reasons_of("flo", table, sole_estate(table, tree_of("ed +flo; flo")))[0].text
