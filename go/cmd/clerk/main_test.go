@@ -15,6 +15,15 @@ import (
 
 const samples = "../../../samples/"
 
+func read(t *testing.T, path string) []byte {
+	t.Helper()
+	contents, err := os.ReadFile(path)
+	if err != nil {
+		t.Fatal(err)
+	}
+	return contents
+}
+
 func TestSamples(t *testing.T) {
 	for _, c := range []struct {
 		table, family string
@@ -34,6 +43,25 @@ func TestSamples(t *testing.T) {
 		if code != c.code || !strings.Contains(output.String(), c.want) {
 			t.Errorf("%s and %s: exited with %d, and printed\n%s", c.table, c.family, code, &output)
 		}
+	}
+}
+
+// firstBlock returns what a page's first code block in this language holds.
+func firstBlock(page []byte, language string) string {
+	_, rest, _ := strings.Cut(string(page), "```"+language+"\n")
+	block, _, _ := strings.Cut(rest, "```")
+	return block
+}
+
+func TestReadmesFamilyIsDividedAsShown(t *testing.T) {
+	readme := read(t, "../../../README.md")
+	if firstBlock(readme, "json") != string(read(t, samples+"family.json")) {
+		t.Error("the README's family isn't the sample")
+	}
+	var output strings.Builder
+	code := run([]string{samples + "valley.json", samples + "family.json"}, &output, &output)
+	if code != 0 || output.String() != firstBlock(readme, "text") {
+		t.Errorf("exited with %d, and printed\n%s", code, &output)
 	}
 }
 
@@ -96,10 +124,7 @@ func TestAreaIsAddedToEachHeirsLineAndNoOther(t *testing.T) {
 		}},
 		{"widow.json", "500", nil},
 	} {
-		sample, err := os.ReadFile(samples + c.family)
-		if err != nil {
-			t.Fatal(err)
-		}
+		sample := read(t, samples+c.family)
 		path := filepath.Join(t.TempDir(), "family.json")
 		if err := os.WriteFile(path, append([]byte(`{"area": `+c.area+","), sample[1:]...), 0o600); err != nil {
 			t.Fatal(err)
@@ -119,10 +144,7 @@ func TestAreaIsAddedToEachHeirsLineAndNoOther(t *testing.T) {
 }
 
 func TestNothingInAFamilyIsGuessedOrSkipped(t *testing.T) {
-	sample, err := os.ReadFile(samples + "family.json")
-	if err != nil {
-		t.Fatal(err)
-	}
+	sample := read(t, samples+"family.json")
 	const clara, end = `"Clara", "survived": true`, "]\n}"
 	for name, c := range map[string]struct{ before, after, want string }{
 		"survival left out":  {clara, `"Clara"`, `"people[2].survived": is needed`},
