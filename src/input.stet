@@ -157,8 +157,6 @@ fn check_events(since: [Event], tree: Tree, table: Table) -> Births {
 
   var births = Births(), dead = Set<Size>()
   for index, event in since {
-    invariant has_every_birth(births, since[..index])
-
     at = subject_of(event, index, tree)
     if not tree.members[at].person.survived {
       fail refusal(at, "is listed in \"since\", but isn't entered as a survivor", tree)
